@@ -1,0 +1,105 @@
+// What planners supply: contracts, waiver conditions, new orders and the overlap.
+import json { Json }
+import time { Date }
+import ./billing { Money, MonthlyCharge, Percent }
+
+// No period can be longer than the calendar, which has the years 0 to 9999.
+pub type Days = Int where 0 <= it <= 3_652_425
+pub type OrderValue = Money where it >= 0
+
+// This may be over 100, for a carrier that wants more new business than it gives up.
+pub type ValuePercent = Int where it >= 0
+
+// The conditions on which a carrier waives an exit fee. Every bound is inclusive.
+pub data Waiver {
+  // The least that the order may be worth, as a share of the link's remaining commitment.
+  min_value_percent: ValuePercent,
+  // The link has to end within this many days after the order goes live.
+  window_days: Days? = none,
+  // The order has to go live, and the link has to end, in this period.
+  valid_from: Date? = none,
+  valid_until: Date? = none,
+}
+
+pub data Carrier { waiver: Waiver? = none }
+
+// The contract for a link that is to be retired.
+pub data Link {
+  carrier: Text,
+  monthly_charge: MonthlyCharge,
+  // The last day that is committed.
+  term_end: Date,
+  notice_days: Days,
+  // The orders that take over its traffic. This has no default, because a link whose replacement
+  // was left out by mistake would be cut off while it's still in use.
+  replaced_by: List<Text>,
+  // The fee for leaving early, as a share of the remaining commitment.
+  exit_fee_percent: Percent = 100,
+  // This takes the place of the request's overlap.
+  overlap_days: Days? = none,
+  // The link stays in service at least to the end of this day.
+  needed_until: Date? = none,
+}
+
+// An order for a new link. Its value is all that it commits to the carrier.
+pub data Order { carrier: Text, value: OrderValue, live_on: Date }
+
+// Carriers, links and orders are each listed by name.
+pub data Request {
+  // The first day on which notice can be given. Rent is counted from the day after.
+  today: Date,
+  // For how many days an old link and its replacement both have to be in service.
+  overlap_days: Days,
+  carriers: Map<Text, Carrier>,
+  links: Map<Text, Link>,
+  orders: Map<Text, Order>,
+}
+
+pub Request is Json
+
+// Why a request can't be planned.
+pub type Problem =
+  | unknown_link_carrier(link: Text, carrier: Text)
+  | unknown_order_carrier(order: Text, carrier: Text)
+  | unknown_replacement(link: Text, order: Text)
+  | empty_waiver_period(carrier: Text)
+
+pub Problem is Shown {
+  fn text(self) -> Text {
+    match self {
+      :unknown_link_carrier(link, carrier) =>
+        "link {json.quote(link)} has the carrier {json.quote(carrier)}, which isn't listed"
+      :unknown_order_carrier(order, carrier) =>
+        "order {json.quote(order)} has the carrier {json.quote(carrier)}, which isn't listed"
+      :unknown_replacement(link, order) =>
+        "link {json.quote(link)} is replaced by the order {json.quote(order)}, which isn't listed"
+      :empty_waiver_period(carrier) =>
+        "carrier {json.quote(carrier)} has a waiver whose valid_until is before its valid_from"
+    }
+  }
+}
+
+// Reads a request from JSON. It refuses unknown fields and repeated names, so that a slip can't
+// drop a condition or a link unnoticed.
+pub fn Request.from_json(source: [u8]) -> Request { json.decode_strict<Request>(source) }
+
+// Fails with the first mistake that the types can't rule out.
+pub fn Request.validate(self) {
+  for name, carrier in @carriers {
+    waiver = carrier.waiver else continue
+    if waiver.valid_from is some(first) and waiver.valid_until is some(last) and last < first {
+      fail Problem.empty_waiver_period(name)
+    }
+  }
+
+  for name, order in @orders {
+    if not @carriers.has(order.carrier) { fail Problem.unknown_order_carrier(name, order.carrier) }
+  }
+
+  for name, link in @links {
+    if not @carriers.has(link.carrier) { fail Problem.unknown_link_carrier(name, link.carrier) }
+    for order in link.replaced_by {
+      if not @orders.has(order) { fail Problem.unknown_replacement(name, order) }
+    }
+  }
+}

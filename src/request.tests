@@ -1,0 +1,59 @@
+const example: [u8] = embed "../examples/backbone.json"
+
+fn example_with(before: Str, after: Str) -> Request {
+  expect example.contains(before)
+  Request.from_json(example.replace(before, after))
+}
+
+test "the example is read, with defaults for what it leaves out" {
+  request = Request.from_json(example)
+  request.validate()
+  expect request.links["HAM-CPH-10G"].monthly_charge == 2500.50
+  expect request.links["GVA-MIL-10G"].exit_fee_percent == 100
+  expect request.carriers["Nordfiber"].waiver is none
+}
+
+test "a value that makes no sense is refused" {
+  (before, after) = each(
+    ("2500.50", "-1"),
+    ("2500.50", "2500.505"),
+    ("2500.50", "1000000000.01"),
+    ("240000", "-240000"),
+    (`"exit_fee_percent": 75`, `"exit_fee_percent": 101`),
+    (`"min_value_percent": 100`, `"min_value_percent": -1`),
+    (`"overlap_days": 30`, `"overlap_days": -30`),
+    ("2029-04-30", "2029-04-31"),
+  )
+  expect example_with(before, after) fails json.Error { .. }
+}
+
+test "a misspelled field, a repeated name or a forgotten replacement is refused" {
+  (before, after) = each(
+    ("window_days", "windows_days"),
+    ("MIL-VIE-100G", "GVA-MIL-10G"),
+    (`"MIL-VIE-400G":`, `"GVA-MIL-400G":`),
+    (`"replaced_by": ["GVA-MIL-400G"]`, `"overlap_days": 30`),
+    (`["GVA-MIL-400G"]`, "null"),
+  )
+  expect example_with(before, after) fails json.Error { .. }
+}
+
+test "every name has to be listed" {
+  expect example_with(`["MIL-VIE-400G"]`, `["MIL-VIE"]`).validate() fails :unknown_replacement(
+    "MIL-VIE-100G",
+    "MIL-VIE",
+  )
+  expect example_with(`"Nordfiber", "value"`, `"nordfiber", "value"`)
+    .validate() fails :unknown_order_carrier("HAM-CPH-400G", "nordfiber")
+  expect example_with("\"Nordfiber\",\n", `"Nord",`).validate() fails :unknown_link_carrier(
+    "HAM-CPH-10G",
+    "Nord",
+  )
+}
+
+test "a waiver's period may be one day, but not less" {
+  example_with("2027-12-31", "2027-01-01").validate()
+  expect example_with("2027-12-31", "2026-12-31").validate() fails :empty_waiver_period(
+    "Alpenlicht"
+  )
+}
