@@ -2,6 +2,7 @@
 import cli
 import io
 import system
+import ./planner
 import ./request { Request }
 
 // Plans how to retire leased links, from a request in JSON.
@@ -21,6 +22,10 @@ fn main() -> u8 {
     return report_error(2, "{e}")
   }
 
-  Request.from_json(input).validate() catch e { return report_error(1, "{e}") }
+  plan = planner.plan(Request.from_json(input)) catch e { return report_error(1, "{e}") }
+  io.write_stdout(plan.to_json()) catch e {
+    return report_error(3, "the output is incomplete: {e}")
+  }
+
   0
 }

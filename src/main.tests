@@ -1,5 +1,7 @@
 // These tests run the real main on a simulated machine.
+import json
 import server/scenarios { CommandResult, run_command }
+import ./plan { Plan }
 
 const example: Str = embed "../examples/backbone.json"
 
@@ -11,8 +13,11 @@ fn refusal(exit_code: u8, message: Str) -> CommandResult {
   CommandResult { exit_code, stderr: "commitments: {message}\n" }
 }
 
-test "the example is accepted" with scenarios {
-  with_tool(() => { expect run_command("backbone.json") == CommandResult {} })
+test "the example's plan is printed as JSON" with scenarios {
+  with_tool(() => {
+    printed = json.decode_strict<Plan>(run_command("backbone.json").stdout)
+    expect printed == planner.plan(Request.from_json(example))
+  })
 }
 
 test "a mistake in the request exits with 1, and says where it is" with scenarios {

@@ -63,6 +63,8 @@ pub type Problem =
   | unknown_order_carrier(order: Text, carrier: Text)
   | unknown_replacement(link: Text, order: Text)
   | empty_waiver_period(carrier: Text)
+  | past_the_calendar(link: Text)
+  | total_too_large
 
 pub Problem is Shown {
   fn text(self) -> Text {
@@ -75,6 +77,8 @@ pub Problem is Shown {
         "link {json.quote(link)} is replaced by the order {json.quote(order)}, which isn't listed"
       :empty_waiver_period(carrier) =>
         "carrier {json.quote(carrier)} has a waiver whose valid_until is before its valid_from"
+      :past_the_calendar(link) => "link {json.quote(link)} can't end before the year 10000"
+      :total_too_large => "the costs add up to more cents than fit in 64 bits"
     }
   }
 }

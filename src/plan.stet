@@ -1,0 +1,62 @@
+// What the library returns: notice dates, double-running costs and the remaining penalties.
+import json { Json }
+import time { Date }
+import ./billing { Charge, Money }
+import ./request { Problem }
+
+// How one link is retired.
+pub data Exit {
+  link: Text,
+  // Notice that's given on this day ends the link on its last day.
+  notice_on: Date,
+  // The last day on which the link is in service and is paid for.
+  last_day: Date,
+  // The order that takes over its remaining commitment, if its fee is waived.
+  excused_by: Text?,
+  // The rent from the day after the request's `today`, through the last day.
+  rent: Charge,
+  // The part of that rent that's paid while a replacement is live too.
+  double_running: Charge,
+  // The penalty that remains to be paid.
+  exit_fee: Charge,
+}
+
+// What is still to be paid for the link. This is what the plan minimizes.
+pub fn Exit.cost(self) -> Money { @rent + @exit_fee }
+
+pub data Totals { rent: Money, double_running: Money, exit_fees: Money, cost: Money }
+
+pub fn Totals.of(exits: [Exit]) -> Totals {
+  claim if succeeds { result.adds_up(exits) }
+
+  var rent: Money = 0, double_running: Money = 0, exit_fees: Money = 0
+  for exit in exits {
+    rent = add(rent, exit.rent)
+    double_running = add(double_running, exit.double_running)
+    exit_fees = add(exit_fees, exit.exit_fee)
+  }
+
+  Totals { rent, double_running, exit_fees, cost: add(rent, exit_fees) }
+}
+
+fn add(a: Money, b: Money) -> Money { a.checked_add(b) else fail Problem.total_too_large }
+
+pub spec fn Totals.adds_up(self, exits: [Exit]) -> Bool {
+  @rent.units == exits.sum(exit => exit.rent.units)
+    and @double_running.units == exits.sum(exit => exit.double_running.units)
+    and @exit_fees.units == exits.sum(exit => exit.exit_fee.units)
+    and @cost.units == @rent.units + @exit_fees.units
+}
+
+pub data Plan {
+  // One for each link, in the request's order.
+  exits: List<Exit>,
+  totals: Totals,
+  // The totals of the cheapest plan that uses no waivers.
+  without_waivers: Totals,
+  saving: Money,
+}
+
+pub Plan is Json
+
+pub fn Plan.to_json(self) -> Text { json.pretty(json.encode(self)) + "\n" }
