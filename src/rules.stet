@@ -3,7 +3,7 @@
 import time { epoch_day }
 import ./billing { rent_cents }
 import ./plan { Exit }
-import ./request { Link, Order, Request }
+import ./request { Link, Order, Request, Waiver }
 
 // Both links are in service from the day when the order goes live, through the old one's last day.
 pub spec fn overlap_is_complete(request: Request, link: Link, order: Order, last_day: Int) -> Bool {
@@ -26,6 +26,32 @@ pub spec fn remaining_cents(link: Link, last_day: Int) -> Int {
 
 pub spec fn fee_cents(link: Link, last_day: Int) -> Int {
   (remaining_cents(link, last_day) * link.exit_fee_percent + 50) / 100
+}
+
+pub spec fn has_enough_value(waiver: Waiver, link: Link, order: Order, last_day: Int) -> Bool {
+  order.value.units * 100 >= remaining_cents(link, last_day) * waiver.min_value_percent
+}
+
+pub spec fn is_offered_on(waiver: Waiver, day: Int) -> Bool {
+  not (waiver.valid_from is some(first) and day < epoch_day(first))
+    and not (waiver.valid_until is some(last) and day > epoch_day(last))
+}
+
+pub spec fn dates_are_permitted(waiver: Waiver, order: Order, last_day: Int) -> Bool {
+  live_on = epoch_day(order.live_on)
+  is_offered_on(waiver, live_on)
+    and is_offered_on(waiver, last_day)
+    and not (waiver.window_days is some(days) and last_day - live_on > days)
+}
+
+// The order can take over the commitment of a link that ends on this day.
+pub spec fn excuses(request: Request, link: Link, order: Order, last_day: Int) -> Bool {
+  order.carrier == link.carrier
+    and request.carriers.get(link.carrier) is some(carrier)
+    and carrier.waiver is some(waiver)
+    and has_enough_value(waiver, link, order, last_day)
+    and dates_are_permitted(waiver, order, last_day)
+    and overlap_is_complete(request, link, order, last_day)
 }
 
 // The exit is safe, gives the carrier its notice, and states what is owed.

@@ -1,0 +1,107 @@
+// Decides whether an order can excuse a link's exit fee, and from which day.
+import time { DayNumber }
+import ./billing
+import ./exits
+import ./request { Link, Order, Request, Waiver }
+import ./rules
+
+// 9999-12-31
+const calendar_end: DayNumber = 2_932_896
+
+// Returns the first day from `earliest` on which the link can end with its fee excused by the
+// order.
+pub fn first_excused_end(
+  request: Request,
+  link: Link,
+  order: Order,
+  earliest: DayNumber,
+) -> DayNumber? {
+  claim if result is some(first) {
+    earliest <= first and rules.excuses(request, link, order, first)
+  }
+
+  claim every day: DayNumber {
+    if earliest <= day and rules.excuses(request, link, order, day) {
+      result is some(first) and first <= day
+    }
+  }
+
+  if order.carrier != link.carrier { return none }
+  waiver = try request.carriers[link.carrier].waiver
+  live_on = order.live_on.day_number()
+
+  var first: Int = max(earliest, exits.overlap_end(request, link, order)), last: Int = calendar_end
+  if waiver.valid_from is some(opens) {
+    if live_on < opens.day_number() { return none }
+    first = max(first, opens.day_number())
+  }
+
+  if waiver.valid_until is some(closes) {
+    if live_on > closes.day_number() { return none }
+    last = closes.day_number()
+  }
+
+  if waiver.window_days is some(days) { last = min(last, live_on + days) }
+  if first > last { return none }
+  first_covered_day(waiver, link, order, first, last)
+}
+
+// A commitment shrinks with each day's rent, so an order that's too small at first may be enough
+// later. This finds that day by binary search.
+fn first_covered_day(
+  waiver: Waiver,
+  link: Link,
+  order: Order,
+  first: DayNumber,
+  last: DayNumber,
+) -> DayNumber? {
+  require first <= last
+
+  claim if result is some(found) { first <= found <= last }
+  claim every day in first..=last {
+    rules.has_enough_value(waiver, link, order, day) == (result is some(found) and found <= day)
+  }
+
+  prove every a: DayNumber {
+    every b: DayNumber {
+      if a <= b and rules.has_enough_value(waiver, link, order, a) {
+        rules.has_enough_value(waiver, link, order, b)
+      }
+    }
+  } by {
+    stays_covered(waiver, link, order, a, b)
+  }
+
+  if covers(waiver, link, order, first) { return first }
+  if not covers(waiver, link, order, last) { return none }
+
+  var too_soon = first, covered = last
+  while covered - too_soon > 1 {
+    invariant first <= too_soon < covered <= last
+    invariant not rules.has_enough_value(waiver, link, order, too_soon)
+    invariant rules.has_enough_value(waiver, link, order, covered)
+
+    middle = too_soon + (covered - too_soon) / 2
+    if covers(waiver, link, order, middle) { covered = middle } else { too_soon = middle }
+  }
+
+  covered
+}
+
+fn covers(waiver: Waiver, link: Link, order: Order, last_day: DayNumber) -> Bool {
+  claim result == rules.has_enough_value(waiver, link, order, last_day)
+
+  remaining = exits.remaining_commitment(link, last_day)
+  i128(order.value.units) * 100 >= i128(remaining.units) * waiver.min_value_percent
+}
+
+proof fn stays_covered(waiver: Waiver, link: Link, order: Order, day: DayNumber, later: DayNumber) {
+  claim if day <= later and rules.has_enough_value(waiver, link, order, day) {
+    rules.has_enough_value(waiver, link, order, later)
+  }
+
+  billing.rent_only_accrues(link.monthly_charge, day, later)
+  prove if day <= later and later < time.epoch_day(link.term_end) {
+    rules.remaining_cents(link, later) <= rules.remaining_cents(link, day)
+  }
+}
