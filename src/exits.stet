@@ -41,19 +41,33 @@ fn double_running(request: Request, link: Link, orders: [Text], last_day: DayNum
 }
 
 // Returns the dates and costs of ending a link on `last_day`.
-pub fn exit_on(request: Request, name: Str, link: Link, last_day: DayNumber) -> Exit {
+pub fn exit_on(
+  request: Request,
+  name: Str,
+  link: Link,
+  last_day: DayNumber,
+  excused_by: Text?,
+) -> Exit {
   proved require rules.may_end(request, link, last_day)
+  proved require if excused_by is some(order_name) {
+    request.orders.get(order_name) is some(order) and rules.excuses(request, link, order, last_day)
+  }
 
   claim rules.is_valid_exit(request, link, result)
   claim result.link == name and epoch_day(result.last_day) == last_day
+  claim result.excused_by == excused_by
+
+  var replacements = copy link.replaced_by
+  if excused_by is some(order_name) { replacements.push(order_name) }
+  fee = billing.share(remaining_commitment(link, last_day), link.exit_fee_percent)
 
   Exit {
     link: name,
     notice_on: Date.from_day_number(last_day - link.notice_days),
     last_day: Date.from_day_number(last_day),
-    excused_by: none,
+    excused_by,
     rent: rent_through(request, link, last_day),
-    double_running: double_running(request, link, link.replaced_by, last_day),
-    exit_fee: billing.share(remaining_commitment(link, last_day), link.exit_fee_percent),
+    double_running: double_running(request, link, replacements, last_day),
+    exit_fee: if excused_by is none { fee } else { 0 },
   }
 }

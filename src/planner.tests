@@ -1,5 +1,5 @@
 import ./billing { Money }
-import ./request { Order }
+import ./request { Waiver }
 import ./samples { date, order_live_on, request_of, sample_link }
 
 fn exit_of(link: Link, orders: [Order] = []) -> Exit { plan(request_of([link], orders)).exits[0] }
@@ -63,4 +63,60 @@ test "a link may end on the calendar's last day, and no later" {
 test "a total that doesn't fit is refused" {
   link = Link { ..sample_link(), monthly_charge: 1_000_000_000, term_end: date("9999-12-31") }
   expect plan(request_of(List.filled(1000, link), [])) fails :total_too_large
+}
+
+fn plan_with_waivers(links: [Link], orders: [Order]) -> Plan {
+  plan(request_of(links, orders, Waiver { min_value_percent: 100 }))
+}
+
+fn Plan.excusing_orders(self) -> List<Text?> { @exits.map(exit => exit.excused_by) }
+
+test "a link waits out its overlap with the order that excuses it" {
+  chosen = plan_with_waivers([sample_link()], [order_live_on("2027-04-21")])
+  expect chosen.exits[0] == Exit {
+    link: "L0",
+    notice_on: date("2027-03-30"),
+    last_day: date("2027-04-30"),
+    excused_by: "N0",
+    rent: 4000,
+    double_running: 333.34,
+    exit_fee: 0,
+  }
+
+  expect chosen.without_waivers.cost == 12_000 and chosen.saving == 8000
+}
+
+test "a waiver is passed up unless it saves more than the wait costs" {
+  // Ending on January 31 costs a fee of 3,000, which is the rent through April 30.
+  link = Link { ..sample_link(), term_end: date("2027-07-31"), exit_fee_percent: 50 }
+  expect plan_with_waivers([link], [order_live_on("2027-04-20")]).saving == 33.34
+  too_late = order_live_on(each("2027-04-21", "2027-04-22", "9999-12-31"))
+  expect plan_with_waivers([link], [too_late]).exits == [exit_of(link)]
+}
+
+test "an excused link still waits for the order that carries its traffic" {
+  orders = [Order { ..order_live_on("2027-06-21"), carrier: "B" }, order_live_on("2027-02-01")]
+  exit = plan_with_waivers([Link { ..sample_link(), replaced_by: ["N0"] }], orders).exits[0]
+  expect exit.excused_by == "N1" and exit.last_day == date("2027-06-30")
+  expect exit.double_running == 5000
+}
+
+test "one order excuses only the link that it saves the most on" {
+  links = [sample_link(), Link { ..sample_link(), monthly_charge: 2000 }, sample_link()]
+  expect plan_with_waivers(links, [order_live_on("2027-01-01")]).excusing_orders()
+    == [none, "N0", none]
+}
+
+test "of two links that are alike, only the first is excused" {
+  links = [sample_link(), sample_link()]
+  expect plan_with_waivers(links, [order_live_on("2027-01-01")]).excusing_orders() == ["N0", none]
+}
+
+test "the largest single saving is given up where that saves more in all" {
+  // The short, dear link would save the most with N0, but only N0 is large enough for the long one.
+  short = Link { ..sample_link(), monthly_charge: 3000, term_end: date("2027-06-30") }
+  long = Link { ..sample_link(), term_end: date("2030-12-31"), exit_fee_percent: 25 }
+  orders = [order_live_on("2027-01-01"), Order { ..order_live_on("2027-02-19"), value: 12_000 }]
+  chosen = plan_with_waivers([short, long], orders)
+  expect chosen.excusing_orders() == ["N1", "N0"] and chosen.saving == 23_750
 }

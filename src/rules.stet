@@ -60,5 +60,30 @@ pub spec fn is_valid_exit(request: Request, link: Link, exit: Exit) -> Bool {
   may_end(request, link, last_day)
     and epoch_day(exit.notice_on) + link.notice_days == last_day
     and exit.rent.units == rent_cents(link.monthly_charge, epoch_day(request.today), last_day)
-    and exit.exit_fee.units == fee_cents(link, last_day)
+    and if exit.excused_by is some(name) {
+      request.orders.get(name) is some(order)
+        and excuses(request, link, order, last_day)
+        and exit.exit_fee == 0
+    } else {
+      exit.exit_fee.units == fee_cents(link, last_day)
+    }
+}
+
+// Each link has one valid exit, in the request's order.
+pub spec fn retires_every_link(request: Request, exits: [Exit]) -> Bool {
+  exits.size == request.links.size and every at, link in request.links.entry_list() {
+    exits[at].link == link.key and is_valid_exit(request, link.value, exits[at])
+  }
+}
+
+pub spec fn uses_each_order_once(exits: [Exit]) -> Bool {
+  every a in 0..exits.size {
+    every b in 0..a {
+      exits[a].excused_by is none or exits[a].excused_by != exits[b].excused_by
+    }
+  }
+}
+
+pub spec fn is_valid_plan(request: Request, exits: [Exit]) -> Bool {
+  retires_every_link(request, exits) and uses_each_order_once(exits)
 }
