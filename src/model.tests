@@ -1,0 +1,155 @@
+// Compares the planner with a slow model, which adds up rent a day at a time, and tries every last
+// day with every pairing. It calls nothing of the library's.
+import random { Rng }
+import time { Date }
+import ./billing { Money }
+import ./plan { Exit }
+import ./planner
+import ./request { Carrier, Link, Order, Request, Waiver }
+import ./samples { date }
+
+// The model's days include a new year and a leap day. Every link can end within them.
+const days: List<Date> = date("2027-12-20").through(date("2028-03-31"))
+
+fn cents_for_day(link: Link, day: Date) -> Int {
+  length = time.days_in_month(day.year, day.month)
+  link.monthly_charge.units * day.day / length - link.monthly_charge.units * (day.day - 1) / length
+}
+
+fn rent_where(link: Link, is_counted: fn(Date) -> Bool) -> Money {
+  Money.units(days.filter(is_counted).sum(day => cents_for_day(link, day)))
+}
+
+fn is_waived(request: Request, link: Link, order: Order, last_day: Date, remaining: Money) -> Bool {
+  waiver = request.carriers[link.carrier].waiver else return false
+  order.carrier == link.carrier
+    and order.value * 100 >= remaining * waiver.min_value_percent
+    and time.days_between(order.live_on, last_day) <= (waiver.window_days else days.size)
+    and [order.live_on, last_day].all(
+      day => (waiver.valid_from else day) <= day <= (waiver.valid_until else day)
+    )
+}
+
+// Returns none if the link can't end in this way.
+fn model_exit(request: Request, name: Str, last_day: Date, excused_by: Text?) -> Exit? {
+  link = request.links[name]
+  notice_on = try last_day.plus_days(-link.notice_days)
+  if notice_on < request.today or last_day < (link.needed_until else last_day) { return none }
+
+  replacements = request.orders.filter_map(
+    (key, order) => if link.replaced_by.has(key) or excused_by == key { order } else { none }
+  )
+  overlap = link.overlap_days else request.overlap_days
+  for order in replacements {
+    has_gap = days.any(day => last_day < day < order.live_on)
+    if has_gap or days.count(day => order.live_on <= day <= last_day) < overlap { return none }
+  }
+
+  remaining = rent_where(link, day => last_day < day <= link.term_end)
+  var exit_fee = (remaining * link.exit_fee_percent).div(100, :half_up)
+  if excused_by is some(order) {
+    if not is_waived(request, link, request.orders[order], last_day, remaining) { return none }
+    exit_fee = 0
+  }
+
+  rent = rent_where(link, day => request.today < day <= last_day)
+  double_running = rent_where(
+    link,
+    day => request.today < day <= last_day and replacements.any(order => order.live_on <= day),
+  )
+  Exit { link: name, notice_on, last_day, excused_by, rent, double_running, exit_fee }
+}
+
+// The cheapest exit for each choice of an order, or of none. A tie goes to the earliest day.
+fn choices_for(request: Request, name: Str) -> List<Exit> {
+  var excuses: List<Text?> = [none]
+  for order, _ in request.orders { excuses.push(order) }
+  excuses.filter_map(excuse => {
+    days
+      .filter_map(day => model_exit(request, name, day, excuse))
+      .min_by(exit => exit.rent + exit.exit_fee)
+  })
+}
+
+fn least_cost(choices: [List<Exit>], free_orders: [Text]) -> Money {
+  first = choices.first() else return 0
+  costs = first
+    .filter(exit => exit.excused_by is none or free_orders.any(order => exit.excused_by == order))
+    .map(
+      exit => exit.rent
+        + exit.exit_fee
+        + least_cost(choices[1..], free_orders.filter(order => exit.excused_by != order))
+    )
+  costs.min() else panic("a link can always pay its fee")
+}
+
+fn sometimes<T>(edit rng: Rng, take value: T) -> T? {
+  if rng.below(3) == 0 { value } else { none }
+}
+
+fn random_waiver(edit rng: Rng) -> Waiver {
+  (window, opens, closes) = (rng.below(50), days[rng.below(30)], days[30 + rng.below(60)])
+  Waiver {
+    min_value_percent: 50 * rng.below(4),
+    window_days: sometimes(edit rng, window),
+    valid_from: sometimes(edit rng, opens),
+    valid_until: sometimes(edit rng, closes),
+  }
+}
+
+// Most links and orders have the same carrier, so that they compete.
+fn random_carrier(edit rng: Rng) -> Text { ["A", "A", "A", "A", "B", "C"][rng.below(6)] }
+
+fn random_link(edit rng: Rng, orders: [Text], scale: Int) -> Link {
+  (overlap, needed) = (rng.below(20), days[rng.below(70)])
+  Link {
+    carrier: random_carrier(edit rng),
+    monthly_charge: Money.units(rng.below(scale)),
+    term_end: days[rng.below(days.size)],
+    notice_days: rng.below(20),
+    replaced_by: orders.filter(_ => rng.below(4) == 0),
+    exit_fee_percent: 100 - 20 * rng.below(6),
+    overlap_days: sometimes(edit rng, overlap),
+    needed_until: sometimes(edit rng, needed),
+  }
+}
+
+fn random_request(edit rng: Rng, scale: Int) -> Request {
+  var carriers = Map<Text, Carrier>(), orders = Map<Text, Order>(), links = Map<Text, Link>()
+  for name in ["A", "B"] { carriers[name] = Carrier { waiver: random_waiver(edit rng) } }
+  carriers["C"] = Carrier {}
+  for number in 0..rng.below(6) {
+    orders["N{number}"] = Order {
+      carrier: random_carrier(edit rng),
+      value: Money.units(rng.below(2 * scale)),
+      live_on: days[rng.below(50)],
+    }
+  }
+
+  for number in 0..rng.below(7) {
+    links["L{number}"] = random_link(edit rng, orders.keys(), scale)
+  }
+
+  Request { today: days[rng.below(10)], overlap_days: rng.below(10), carriers, links, orders }
+}
+
+test "the plan is the model's cheapest, and has the model's dates and amounts" {
+  // With charges of a few cents, rounding and ties decide the plan.
+  scale = each(50, 1_000_000)
+  var rng = random.new(scale), plans_that_save = 0
+  for _ in 0..200 {
+    request = random_request(edit rng, scale)
+    chosen = planner.plan(request)
+    choices = request.links.keys().map(name => choices_for(request, name))
+
+    expect chosen.exits.size == choices.size
+    for at, exit in chosen.exits { expect choices[at].has(exit) }
+    expect chosen.totals.cost == least_cost(choices, request.orders.keys())
+    expect chosen.without_waivers.cost == least_cost(choices, [])
+    expect chosen.totals.exit_fees <= chosen.without_waivers.exit_fees
+    if chosen.saving > 0 { plans_that_save += 1 }
+  }
+
+  // The requests would show little if waivers seldom applied.
+  expect plans_that_save >= 50
+}
