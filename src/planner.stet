@@ -1,33 +1,83 @@
 // The library's entry point, which turns a request into a plan.
+part proofs/planner
+
+import time { DayNumber, epoch_day }
+import ./billing
 import ./exits
 import ./matching { Gain }
 import ./plan { Exit, Plan, Totals }
 import ./request { Link, Order, Problem, Request }
-import ./rules
+import ./rules { cost_cents, is_valid_exit, is_valid_plan, total_cents, uses_no_waivers }
 import ./waivers
 
 // Plans how to retire every link in the request, for the least rent and exit fees together.
 pub fn plan(request: Request) -> Plan fails Problem {
-  claim if succeeds { rules.is_valid_plan(request, result.exits) }
+  claim if succeeds { is_valid_plan(request, result.exits) }
   claim if succeeds { result.totals.adds_up(result.exits) }
+
+  // Waivers never raise the cost, or the fees within it.
+  claim if succeeds {
+    result.saving == result.without_waivers.cost - result.totals.cost
+      and result.saving >= 0
+      and result.totals.exit_fees <= result.without_waivers.exit_fees
+  }
+
+  // No plan is cheaper, whatever its dates and its pairing.
+  claim if succeeds {
+    every other: [Exit] {
+      if is_valid_plan(request, other) { result.totals.cost.units <= total_cents(other) }
+    }
+  }
+
+  // The saving is measured against a real plan with no waivers, and the cheapest of those.
+  claim if succeeds {
+    any other: [Exit] {
+      is_valid_plan(request, other)
+        and uses_no_waivers(other)
+        and result.without_waivers.adds_up(other)
+    }
+  }
+
+  claim if succeeds {
+    every other: [Exit] {
+      if is_valid_plan(request, other) and uses_no_waivers(other) {
+        result.without_waivers.cost.units <= total_cents(other)
+      }
+    }
+  }
 
   request.validate()
   unexcused = unexcused_exits(request)
-  pairing = matching.best_pairing(savings_table(request, unexcused), request.orders.size)
+  savings = savings_table(request, unexcused)
+  pairing = matching.best_pairing(savings, request.orders.size)
   chosen = paired_exits(request, unexcused, pairing)
+
+  proof pairing_delivers_its_gain(request, unexcused, savings, pairing, chosen)
+  prove every other: [Exit] {
+    if is_valid_plan(request, other) { total_cents(chosen) <= total_cents(other) }
+  } by {
+    plan_saves_at_most_its_gain(request, unexcused, savings, other)
+  }
+
+  prove every other: [Exit] {
+    if is_valid_plan(request, other) and uses_no_waivers(other) {
+      total_cents(unexcused) <= total_cents(other)
+    }
+  } by {
+    baseline_is_cheapest(request, unexcused, other)
+  }
 
   totals = Totals.of(chosen)
   without_waivers = Totals.of(unexcused)
+  prove totals.cost.units == total_cents(chosen)
+  prove without_waivers.cost.units == total_cents(unexcused)
   Plan { exits: chosen, totals, without_waivers, saving: without_waivers.cost - totals.cost }
 }
 
 // The cheapest plan with no waivers. Each link ends as soon as it may, since a day's rent is never
 // less than the fee for that day.
 fn unexcused_exits(request: Request) -> List<Exit> {
-  claim if succeeds { rules.retires_every_link(request, result) }
-  claim if succeeds {
-    every exit in result { exit.excused_by is none }
-  }
+  claim if succeeds { is_baseline(request, result) }
 
   var unexcused = List<Exit>()
   for link in request.links.entry_list() {
@@ -40,6 +90,10 @@ fn unexcused_exits(request: Request) -> List<Exit> {
 
 // Has a row for each link, and a column for each order.
 fn savings_table(request: Request, unexcused: [Exit]) -> List<List<Gain>> {
+  require unexcused.size == request.links.size
+
+  claim is_savings_table(request, unexcused, result)
+
   links = request.links.values()
   orders = request.orders.values()
   List.filled_by(
@@ -51,17 +105,20 @@ fn savings_table(request: Request, unexcused: [Exit]) -> List<List<Gain>> {
 // The cents that the order would save on the link, after any rent that's paid to wait for it. This
 // is 0 if the order can't excuse the link, or isn't worth the wait.
 fn saving(request: Request, link: Link, unexcused: Exit, order: Order) -> Gain {
+  claim is_best_saving(request, link, unexcused, order, result)
+
+  proof rent_rises_with_time(request, link)
   earliest = unexcused.last_day.day_number()
   last_day = waivers.first_excused_end(request, link, order, earliest) else return 0
   max((unexcused.cost() - exits.rent_through(request, link, last_day)).units, 0)
 }
 
 fn paired_exits(request: Request, unexcused: [Exit], pairing: [Int?]) -> List<Exit> {
-  proved require rules.retires_every_link(request, unexcused)
-  proved require every exit in unexcused { exit.excused_by is none }
+  proved require is_baseline(request, unexcused)
   proved require matching.is_pairing(pairing, request.links.size, request.orders.size)
 
-  claim rules.is_valid_plan(request, result)
+  claim is_valid_plan(request, result)
+  claim follows_pairing(request, unexcused, pairing, result)
 
   links = request.links.entry_list()
   orders = request.orders.entry_list()
@@ -72,11 +129,13 @@ fn paired_exits(request: Request, unexcused: [Exit], pairing: [Int?]) -> List<Ex
 }
 
 fn excused_exit(request: Request, link: Link, unexcused: Exit, order_name: Text) -> Exit {
-  proved require rules.is_valid_exit(request, link, unexcused)
+  proved require is_valid_exit(request, link, unexcused)
 
-  claim rules.is_valid_exit(request, link, result)
+  claim is_valid_exit(request, link, result)
   claim result.link == unexcused.link and result.excused_by == order_name
+  claim makes_the_most_of(request, link, unexcused, request.orders[order_name], result)
 
+  proof rent_rises_with_time(request, link)
   earliest = unexcused.last_day.day_number()
   last_day = waivers.first_excused_end(request, link, request.orders[order_name], earliest)
     else panic("a link is only paired with an order that can excuse it")

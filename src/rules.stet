@@ -87,3 +87,11 @@ pub spec fn uses_each_order_once(exits: [Exit]) -> Bool {
 pub spec fn is_valid_plan(request: Request, exits: [Exit]) -> Bool {
   retires_every_link(request, exits) and uses_each_order_once(exits)
 }
+
+pub spec fn uses_no_waivers(exits: [Exit]) -> Bool {
+  every exit in exits { exit.excused_by is none }
+}
+
+pub spec fn cost_cents(exit: Exit) -> Int { exit.rent.units + exit.exit_fee.units }
+
+pub spec fn total_cents(exits: [Exit]) -> Int { exits.sum(exit => cost_cents(exit)) }

@@ -1,0 +1,238 @@
+// Why no plan is cheaper than the planner's. Every plan is measured against the baseline, which has
+// no waivers. Any plan saves at most the gain of its pairing in the table of savings. The planner's
+// saves all of its pairing's gain, and that gain is the greatest.
+part of planner
+
+spec fn ends_earliest(request: Request, link: Link, exit: Exit) -> Bool {
+  every day: DayNumber {
+    if rules.may_end(request, link, day) { epoch_day(exit.last_day) <= day }
+  }
+}
+
+spec fn is_baseline(request: Request, unexcused: [Exit]) -> Bool {
+  rules.retires_every_link(request, unexcused)
+    and uses_no_waivers(unexcused)
+    and every at, link in request.links.entry_list() {
+      ends_earliest(request, link.value, unexcused[at])
+    }
+}
+
+spec fn rent_to(request: Request, link: Link, day: Int) -> Int {
+  billing.rent_cents(link.monthly_charge, epoch_day(request.today), day)
+}
+
+spec fn can_wait_for(
+  request: Request,
+  link: Link,
+  unexcused: Exit,
+  order: Order,
+  day: Int,
+) -> Bool {
+  epoch_day(unexcused.last_day) <= day and rules.excuses(request, link, order, day)
+}
+
+// No day saves more than `gain` with this order, and some day saves that much, unless it's 0.
+spec fn is_best_saving(
+  request: Request,
+  link: Link,
+  unexcused: Exit,
+  order: Order,
+  gain: Int,
+) -> Bool {
+  cost = cost_cents(unexcused) - gain
+  (every day: DayNumber {
+    if can_wait_for(request, link, unexcused, order, day) { cost <= rent_to(request, link, day) }
+  })
+    and (gain == 0 or any day: DayNumber {
+      can_wait_for(request, link, unexcused, order, day) and cost == rent_to(request, link, day)
+    })
+}
+
+spec fn is_savings_table(request: Request, unexcused: [Exit], savings: [List<Gain>]) -> Bool {
+  savings.size == request.links.size
+    and (every row in savings { row.size == request.orders.size })
+    and every at, link in request.links.entry_list() {
+      every column, order in request.orders.entry_list() {
+        is_best_saving(request, link.value, unexcused[at], order.value, savings[at][column])
+      }
+    }
+}
+
+// No day is cheaper with this order than `exit` is.
+spec fn makes_the_most_of(
+  request: Request,
+  link: Link,
+  unexcused: Exit,
+  order: Order,
+  exit: Exit,
+) -> Bool {
+  exit.exit_fee == 0 and every day: DayNumber {
+    if can_wait_for(request, link, unexcused, order, day) {
+      cost_cents(exit) <= rent_to(request, link, day)
+    }
+  }
+}
+
+spec fn follows_pairing(
+  request: Request,
+  unexcused: [Exit],
+  pairing: [Int?],
+  chosen: [Exit],
+) -> Bool {
+  every at, link in request.links.entry_list() {
+    if pairing[at] is some(column) {
+      makes_the_most_of(
+        request,
+        link.value,
+        unexcused[at],
+        request.orders.entry_list()[column].value,
+        chosen[at],
+      )
+    } else {
+      chosen[at] == unexcused[at]
+    }
+  }
+}
+
+spec fn column_of(request: Request, exit: Exit) -> Int? {
+  request.orders.entry_list().find_where(order => exit.excused_by == order.key)
+}
+
+spec fn pairing_of(request: Request, other: [Exit]) -> [Int?] {
+  other.map(exit => column_of(request, exit))
+}
+
+proof fn rent_rises_with_time(request: Request, link: Link) {
+  claim every day: DayNumber {
+    every later: DayNumber {
+      if day <= later { rent_to(request, link, day) <= rent_to(request, link, later) }
+    }
+  } by {
+    billing.rent_only_accrues(link.monthly_charge, day, later)
+    billing.rent_only_accrues(link.monthly_charge, epoch_day(request.today), later)
+  }
+}
+
+proof fn waiting_never_pays(request: Request, link: Link, unexcused: Exit, other: Exit) {
+  require is_valid_exit(request, link, unexcused), ends_earliest(request, link, unexcused)
+  require is_valid_exit(request, link, other),
+    unexcused.excused_by is none,
+    other.excused_by is none
+
+  claim cost_cents(unexcused) <= cost_cents(other)
+
+  first = epoch_day(unexcused.last_day)
+  later = epoch_day(other.last_day)
+  term_end = epoch_day(link.term_end)
+  time.epoch_day_round_trip(unexcused.last_day)
+  time.epoch_day_round_trip(other.last_day)
+  time.epoch_day_round_trip(link.term_end)
+  prove first <= later
+  billing.rent_only_accrues(link.monthly_charge, first, later)
+  billing.rent_only_accrues(link.monthly_charge, first, term_end)
+  billing.rent_only_accrues(link.monthly_charge, later, term_end)
+  billing.rent_only_accrues(link.monthly_charge, term_end, later)
+  fee_falls_no_faster(
+    rules.remaining_cents(link, first),
+    rules.remaining_cents(link, later),
+    link.exit_fee_percent,
+  )
+}
+
+proof fn fee_falls_no_faster(before: Int, after: Int, percent: billing.Percent) {
+  require 0 <= after <= before
+
+  claim (before * percent + 50) / 100 - (after * percent + 50) / 100 <= before - after
+}
+
+proof fn baseline_is_cheapest(request: Request, unexcused: [Exit], other: [Exit]) {
+  require is_baseline(request, unexcused), is_valid_plan(request, other), uses_no_waivers(other)
+
+  claim total_cents(unexcused) <= total_cents(other)
+
+  prove every at in 0..other.size { cost_cents(unexcused[at]) <= cost_cents(other[at]) } by {
+    waiting_never_pays(request, request.links.entry_list()[at].value, unexcused[at], other[at])
+  }
+}
+
+proof fn exit_saves_at_most(
+  request: Request,
+  link: Link,
+  unexcused: Exit,
+  order: Order,
+  gain: Int,
+  other: Exit,
+) {
+  require ends_earliest(request, link, unexcused), is_valid_exit(request, link, other)
+  require other.excused_by is some(name) and request.orders.get(name) == order
+  require is_best_saving(request, link, unexcused, order, gain)
+
+  claim cost_cents(unexcused) - cost_cents(other) <= gain
+
+  time.epoch_day_round_trip(other.last_day)
+  prove can_wait_for(request, link, unexcused, order, epoch_day(other.last_day))
+}
+
+proof fn plan_saves_at_most_its_gain(
+  request: Request,
+  unexcused: [Exit],
+  savings: [List<Gain>],
+  other: [Exit],
+) {
+  require is_baseline(request, unexcused), is_savings_table(request, unexcused, savings)
+  require is_valid_plan(request, other)
+
+  claim matching.is_pairing(pairing_of(request, other), savings.size, request.orders.size)
+  claim total_cents(unexcused) - total_cents(other)
+    <= matching.total_gain(savings, pairing_of(request, other))
+
+  pairing = pairing_of(request, other)
+  prove every at in 0..other.size {
+    cost_cents(unexcused[at]) - cost_cents(other[at]) <= matching.gain_of(savings[at], pairing[at])
+  } by {
+    link = request.links.entry_list()[at].value
+    if pairing[at] is some(column) {
+      order = request.orders.entry_list()[column].value
+      name = request.orders.entry_list()[column].key
+      prove other[at].excused_by == name
+      prove request.orders.get(name) == order
+      exit_saves_at_most(request, link, unexcused[at], order, savings[at][column], other[at])
+    } else {
+      waiting_never_pays(request, link, unexcused[at], other[at])
+    }
+  }
+}
+
+proof fn pairing_delivers_its_gain(
+  request: Request,
+  unexcused: [Exit],
+  savings: [List<Gain>],
+  pairing: [Int?],
+  chosen: [Exit],
+) {
+  require unexcused.size == request.links.size, chosen.size == request.links.size
+  require is_savings_table(request, unexcused, savings)
+  require matching.is_pairing(pairing, savings.size, request.orders.size)
+  require every row, choice in pairing {
+    if choice is some(column) { savings[row][column] > 0 }
+  }
+
+  require follows_pairing(request, unexcused, pairing, chosen)
+
+  claim 0 <= matching.total_gain(savings, pairing) <= total_cents(unexcused) - total_cents(chosen)
+  claim chosen.sum(exit => exit.exit_fee.units) <= unexcused.sum(exit => exit.exit_fee.units)
+
+  prove every at in 0..chosen.size { chosen[at].exit_fee.units <= unexcused[at].exit_fee.units }
+  prove every at in 0..chosen.size {
+    0
+      <= matching.gain_of(savings[at], pairing[at])
+      <= cost_cents(unexcused[at]) - cost_cents(chosen[at])
+  } by {
+    if pairing[at] is some(column) {
+      link = request.links.entry_list()[at].value
+      order = request.orders.entry_list()[column].value
+      prove is_best_saving(request, link, unexcused[at], order, savings[at][column])
+      prove makes_the_most_of(request, link, unexcused[at], order, chosen[at])
+    }
+  }
+}
