@@ -3,11 +3,13 @@ import cli
 import io
 import system
 import ./planner
+import ./report
 import ./request { Request }
 
 // Plans how to retire leased links, from a request in JSON.
 data Options {
   file: cli.File?,  // the request, which is otherwise read from standard input
+  json: Bool,       // print the plan as JSON
 }
 
 Options is cli.Cli { file as "FILE" }
@@ -23,9 +25,8 @@ fn main() -> u8 {
   }
 
   plan = planner.plan(Request.from_json(input)) catch e { return report_error(1, "{e}") }
-  io.write_stdout(plan.to_json()) catch e {
-    return report_error(3, "the output is incomplete: {e}")
-  }
+  output = if options.json { plan.to_json() } else { report.render(plan) }
+  io.write_stdout(output) catch e { return report_error(3, "the output is incomplete: {e}") }
 
   0
 }

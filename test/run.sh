@@ -4,7 +4,8 @@ set -eu
 
 example=$(dirname "$0")/../examples/backbone
 
-"$PROGRAM" "$example.json"
+"$PROGRAM" "$example.json" > out
+diff "$example.txt" out
 
 code=0
 echo '{' | "$PROGRAM" > out 2> err || code=$?
