@@ -66,7 +66,10 @@ fn solve(gains: [List<Gain>], column_count: Size) -> Market {
     prices: List.filled(column_count, 0),
   }
 
-  for row in 0..gains.size { market.add_row(gains, row) }
+  // Any order finds a best pairing, but fewer rows are displaced if the highest bidders come first.
+  top_gains = gains.map(row => row.max() else 0)
+  rows = List.filled_by(gains.size, row => row).sorted_by(row => -top_gains[row])
+  for row in rows { market.add_row(gains, row) }
   market
 }
 
