@@ -2,9 +2,7 @@
 import cli
 import io
 import system
-import ./planner
-import ./report
-import ./request { Request }
+import /commitments { Request }
 
 // Plans how to retire leased links, from a request in JSON.
 data Options {
@@ -24,8 +22,8 @@ fn main() -> u8 {
     return report_error(2, "{e}")
   }
 
-  plan = planner.plan(Request.from_json(input)) catch e { return report_error(1, "{e}") }
-  output = if options.json { plan.to_json() } else { report.render(plan) }
+  plan = commitments.plan(Request.from_json(input)) catch e { return report_error(1, "{e}") }
+  output = if options.json { plan.to_json() } else { commitments.render(plan) }
   io.write_stdout(output) catch e { return report_error(3, "the output is incomplete: {e}") }
 
   0

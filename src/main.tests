@@ -1,7 +1,6 @@
 // These tests run the real main on a simulated machine.
 import json
 import server/scenarios { CommandResult, run_command, start_command }
-import ./plan { Plan }
 
 const example: Str = embed "../examples/backbone.json"
 const example_report: Str = embed "../examples/backbone.txt"
@@ -30,8 +29,8 @@ test "a name can't add a line to the report, or control the terminal" with scena
 
 test "the example's plan is printed as JSON" with scenarios {
   with_tool(() => {
-    printed = json.decode_strict<Plan>(run_command("--json backbone.json").stdout)
-    expect printed == planner.plan(Request.from_json(example))
+    printed = json.decode_strict<commitments.Plan>(run_command("--json backbone.json").stdout)
+    expect printed == commitments.plan(Request.from_json(example))
   })
 }
 

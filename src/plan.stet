@@ -26,7 +26,7 @@ pub fn Exit.cost(self) -> Money { @rent + @exit_fee }
 
 pub data Totals { rent: Money, double_running: Money, exit_fees: Money, cost: Money }
 
-pub fn Totals.of(exits: [Exit]) -> Totals {
+pub fn Totals.of(exits: [Exit]) -> Totals fails Problem {
   claim if succeeds { result.adds_up(exits) }
 
   var rent: Money = 0, double_running: Money = 0, exit_fees: Money = 0

@@ -85,10 +85,12 @@ pub Problem is Shown {
 
 // Reads a request from JSON. It refuses unknown fields and repeated names, so that a slip can't
 // drop a condition or a link unnoticed.
-pub fn Request.from_json(source: [u8]) -> Request { json.decode_strict<Request>(source) }
+pub fn Request.from_json(source: [u8]) -> Request fails json.Error {
+  json.decode_strict<Request>(source)
+}
 
 // Fails with the first mistake that the types can't rule out.
-pub fn Request.validate(self) {
+pub fn Request.validate(self) fails Problem {
   for name, carrier in @carriers {
     waiver = carrier.waiver else continue
     if waiver.valid_from is some(first) and waiver.valid_until is some(last) and last < first {

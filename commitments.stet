@@ -1,0 +1,34 @@
+// Reduces early termination fees on leased network links, by moving their remaining commitments to
+// new orders. This module has all that a caller needs.
+pub module
+
+import ./src/billing
+import ./src/plan as plans
+import ./src/planner
+import ./src/report
+import ./src/request as requests
+
+pub type Money = billing.Money
+pub type MonthlyCharge = billing.MonthlyCharge
+pub type Charge = billing.Charge
+pub type Percent = billing.Percent
+pub type OrderValue = requests.OrderValue
+pub type ValuePercent = requests.ValuePercent
+pub type Days = requests.Days
+
+pub type Request = requests.Request
+pub type Carrier = requests.Carrier
+pub type Waiver = requests.Waiver
+pub type Link = requests.Link
+pub type Order = requests.Order
+pub type Problem = requests.Problem
+
+pub type Plan = plans.Plan
+pub type Exit = plans.Exit
+pub type Totals = plans.Totals
+
+// Plans how to retire every link in the request, for the least rent and exit fees together.
+pub fn plan(request: Request) -> Plan fails Problem { planner.plan(request) }
+
+// Lays out a plan as plain-text tables.
+pub fn render(chosen: Plan) -> Text { report.render(chosen) }
