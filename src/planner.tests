@@ -120,3 +120,35 @@ test "the largest single saving is given up where that saves more in all" {
   chosen = plan_with_waivers([short, long], orders)
   expect chosen.excusing_orders() == ["N1", "N0"] and chosen.saving == 23_750
 }
+
+// Generated values reach the ends of the calendar and of every range, which the model can't.
+test "any request is planned, unless its dates are impossible" (
+  links: List<Link>,
+  orders: List<Order>,
+  waiver: Waiver,
+  today: time.Date,
+) {
+  replaced_by: List<Text> = if orders.is_empty() { [] } else { ["N0"] }
+  var request = request_of(
+    links.map(link => Link { ..link, carrier: "A", replaced_by }),
+    orders.map(order => Order { ..order, carrier: "A" }),
+    waiver,
+  )
+  request.today = today
+
+  runs_over = links.any(link => {
+    overlap = link.overlap_days else request.overlap_days
+    today.plus_days(link.notice_days) is none
+      or (overlap > 0
+        and orders.first() is some(order)
+        and order.live_on.plus_days(overlap - 1) is none)
+  })
+
+  if waiver.valid_from is some(opens) and waiver.valid_until is some(closes) and closes < opens {
+    expect plan(request) fails :empty_waiver_period("A")
+  } else if runs_over {
+    expect plan(request) fails :past_the_calendar(_)
+  } else {
+    expect plan(request).exits.all(exit => exit.double_running <= exit.rent)
+  }
+}
