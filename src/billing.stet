@@ -31,7 +31,6 @@ pub proof fn rent_only_accrues(monthly: MonthlyCharge, earlier: DayNumber, later
 
   time.date_round_trip_from_day(earlier)
   time.date_round_trip_from_day(later)
-  time.epoch_day_is_monotonic(time.date_of_epoch_day(later), time.date_of_epoch_day(earlier))
 }
 
 fn running_total(monthly: MonthlyCharge, day: DayNumber) -> Charge {

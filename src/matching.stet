@@ -174,7 +174,6 @@ fn is_certified(gains: [List<Gain>], column_count: Size, market: Market) -> Bool
   var gained: i128 = 0
   for row, profit in profits {
     invariant bounds_gains(gains, profits, prices, row)
-    invariant gained == range_list(0, row).sum(done => gain_of(gains[done], column_of[done]))
     invariant every done in 0..row {
       if column_of[done] is some(column) {
         0 <= column < column_count
@@ -212,11 +211,6 @@ proof fn prices_are_paid_once(prices: [Int], pairing: [Int?], count: Int) {
   if count > 0 {
     rest = if pairing[count - 1] is some(column) { prices.with_item_at(column, 0) } else { prices }
     prices_are_paid_once(rest, pairing, count - 1)
-    sum_same(
-      range_list(0, count - 1),
-      row => price_of(prices, pairing[row]),
-      row => price_of(rest, pairing[row]),
-    )
   }
 }
 
@@ -228,10 +222,11 @@ proof fn gain_is_bounded(gains: [List<Gain>], profits: [Int], prices: [Int], pai
 
   claim total_gain(gains, pairing) <= profits.sum() + prices.sum()
 
-  prices_are_paid_once(prices, pairing, gains.size)
+  // Each row gains at most its profit plus the price of its column.
   sum_le(
     range_list(0, gains.size),
     row => gain_of(gains[row], pairing[row]),
     row => profits[row] + price_of(prices, pairing[row]),
   )
+  prices_are_paid_once(prices, pairing, gains.size)
 }

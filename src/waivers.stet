@@ -101,7 +101,4 @@ proof fn stays_covered(waiver: Waiver, link: Link, order: Order, day: DayNumber,
   }
 
   billing.rent_only_accrues(link.monthly_charge, day, later)
-  prove if day <= later and later < time.epoch_day(link.term_end) {
-    rules.remaining_cents(link, later) <= rules.remaining_cents(link, day)
-  }
 }

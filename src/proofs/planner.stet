@@ -125,9 +125,6 @@ proof fn waiting_never_pays(request: Request, link: Link, unexcused: Exit, other
   later = epoch_day(other.last_day)
   term_end = epoch_day(link.term_end)
   time.epoch_day_round_trip(unexcused.last_day)
-  time.epoch_day_round_trip(other.last_day)
-  time.epoch_day_round_trip(link.term_end)
-  prove first <= later
   billing.rent_only_accrues(link.monthly_charge, first, later)
   billing.rent_only_accrues(link.monthly_charge, first, term_end)
   billing.rent_only_accrues(link.monthly_charge, later, term_end)
@@ -170,7 +167,6 @@ proof fn exit_saves_at_most(
   claim cost_cents(unexcused) - cost_cents(other) <= gain
 
   time.epoch_day_round_trip(other.last_day)
-  prove can_wait_for(request, link, unexcused, order, epoch_day(other.last_day))
 }
 
 proof fn plan_saves_at_most_its_gain(
@@ -193,9 +189,6 @@ proof fn plan_saves_at_most_its_gain(
     link = request.links.entry_list()[at].value
     if pairing[at] is some(column) {
       order = request.orders.entry_list()[column].value
-      name = request.orders.entry_list()[column].key
-      prove other[at].excused_by == name
-      prove request.orders.get(name) == order
       exit_saves_at_most(request, link, unexcused[at], order, savings[at][column], other[at])
     } else {
       waiting_never_pays(request, link, unexcused[at], other[at])
@@ -222,17 +215,9 @@ proof fn pairing_delivers_its_gain(
   claim 0 <= matching.total_gain(savings, pairing) <= total_cents(unexcused) - total_cents(chosen)
   claim chosen.sum(exit => exit.exit_fee.units) <= unexcused.sum(exit => exit.exit_fee.units)
 
-  prove every at in 0..chosen.size { chosen[at].exit_fee.units <= unexcused[at].exit_fee.units }
   prove every at in 0..chosen.size {
     0
       <= matching.gain_of(savings[at], pairing[at])
       <= cost_cents(unexcused[at]) - cost_cents(chosen[at])
-  } by {
-    if pairing[at] is some(column) {
-      link = request.links.entry_list()[at].value
-      order = request.orders.entry_list()[column].value
-      prove is_best_saving(request, link, unexcused[at], order, savings[at][column])
-      prove makes_the_most_of(request, link, unexcused[at], order, chosen[at])
-    }
   }
 }
