@@ -22,3 +22,14 @@
 5. No other plan that keeps these rules is cheaper.
 6. Every carrier gets its full notice, and no notice date is in the past.
 7. Every link is in the plan once, and the totals add up to the cent.
+
+## Other rules
+- A waiver is used only if it saves at least a cent.
+- A link ends on the earliest day that gives its least cost.
+- Where pairings cost the same, the same request always gets the same one. It needn't pair a link
+  with the order that carries its traffic.
+- A link that runs past its term goes on at the same charge with no fee, and still needs notice.
+- Days are calendar days, so notice can fall due on a weekend.
+- A name has to be spelled the same way everywhere, including its capitals.
+- A request whose totals don't fit in 64 bits of cents, or with a link that can't end by 9999-12-31,
+  is refused.
