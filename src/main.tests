@@ -4,6 +4,7 @@ import server/scenarios { CommandResult, run_command, start_command }
 
 const example: Str = embed "../examples/backbone.json"
 const example_report: Str = embed "../examples/backbone.txt"
+const example_plan: Str = embed "../examples/backbone.plan.json"
 
 fn with_tool(scene: fn()) {
   scenarios.run(main, autostart: false, files: [("backbone.json", example)], scene)
@@ -29,8 +30,38 @@ test "a name can't add a line to the report, or control the terminal" with scena
 
 test "the example's plan is printed as JSON" with scenarios {
   with_tool(() => {
-    printed = json.decode_strict<commitments.Plan>(run_command("--json backbone.json").stdout)
-    expect printed == commitments.plan(Request.from_json(example))
+    expect run_command("--json backbone.json") == CommandResult { stdout: example_plan }
+    expect json.decode_strict<commitments.Plan>(example_plan)
+      == commitments.plan(Request.from_json(example))
+  })
+}
+
+test "a plan with no links has every field in JSON" with scenarios {
+  request = `{"today": "2027-01-31", "overlap_days": 0, "carriers": {}, "links": {}, "orders": {}}`
+  zeros = `{"rent":0.00,"double_running":0.00,"exit_fees":0.00,"cost":0.00}`
+  with_tool(() => {
+    expect run_command("--json", input: request).stdout.words().list().join("")
+      == `{"exits":[],"totals":` + zeros + `,"without_waivers":` + zeros + `,"saving":0.00}`
+  })
+}
+
+test "JSON escapes a name" with scenarios {
+  name = `Køln \"1\"\\\n`
+  with_tool(() => {
+    expect run_command("--json", input: example.replace("HAM-CPH-10G", name)).stdout
+      == example_plan.replace("HAM-CPH-10G", name)
+  })
+}
+
+test "an amount that a float can't hold is printed to the cent" with scenarios {
+  // The fee is all of 95,671 months' rent.
+  input = example
+    .replace("2500.50", "999999999.99")
+    .replace("2028-05-31", "9999-12-31")
+    .replace(": 50,", ": 100,")
+  with_tool(() => {
+    expect run_command("--json", input: input).stdout.contains("\"exit_fee\": 95670999999043.29\n")
+    expect run_command("", input: input).stdout.contains(" 95,670,999,999,043.29\n")
   })
 }
 

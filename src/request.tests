@@ -57,3 +57,21 @@ test "a waiver's period may be one day, but not less" {
     "Alpenlicht"
   )
 }
+
+test "each refusal says what's wrong, and where" {
+  (problem, message) = each(
+    (Problem.unknown_link_carrier("L", "C"), `link "L" has the carrier "C", which isn't listed`),
+    (Problem.unknown_order_carrier("N", "C"), `order "N" has the carrier "C", which isn't listed`),
+    (
+      Problem.unknown_replacement("L", "N"),
+      `link "L" is replaced by the order "N", which isn't listed`,
+    ),
+    (
+      Problem.empty_waiver_period("C"),
+      `carrier "C" has a waiver whose valid_until is before its valid_from`,
+    ),
+    (Problem.past_the_calendar("L"), `link "L" can't end before the year 10000`),
+    (Problem.total_too_large, "the costs add up to more cents than fit in 64 bits"),
+  )
+  expect "{problem}" == message
+}
