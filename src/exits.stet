@@ -34,10 +34,71 @@ pub fn rent_through(request: Request, link: Link, last_day: DayNumber) -> Charge
   billing.rent(link.monthly_charge, request.today.day_number(), last_day)
 }
 
-// The link's rent for the days after today on which any of these orders is live.
-fn double_running(request: Request, link: Link, orders: [Text], last_day: DayNumber) -> Charge {
-  first_live = orders.map(name => request.orders[name].live_on.day_number()).min() else return 0
-  billing.rent(link.monthly_charge, max(first_live - 1, request.today.day_number()), last_day)
+// The first day on which an order that takes the link's traffic, or excuses its fee, is live.
+fn first_replaced_day(request: Request, link: Link, excused_by: Text?) -> DayNumber? {
+  claim every day: DayNumber {
+    rules.has_live_replacement(request, link, excused_by, day)
+      == (result is some(first) and first <= day)
+  }
+
+  var replacements = copy link.replaced_by
+  if excused_by is some(name) { replacements.push(name) }
+  replacements.map(name => request.orders[name].live_on.day_number()).min()
+}
+
+fn double_running(request: Request, link: Link, excused_by: Text?, last_day: DayNumber) -> Charge {
+  claim result.units == rules.double_running_cents(request, link, excused_by, last_day)
+
+  replaced_from = first_replaced_day(request, link, excused_by)
+  proof double_running_is_one_period(request, link, excused_by, replaced_from, last_day)
+  first = replaced_from else return 0
+  billing.rent(link.monthly_charge, max(first - 1, request.today.day_number()), last_day)
+}
+
+proof fn double_running_is_one_period(
+  request: Request,
+  link: Link,
+  excused_by: Text?,
+  replaced_from: DayNumber?,
+  last_day: DayNumber,
+) {
+  require every day: DayNumber {
+    rules.has_live_replacement(request, link, excused_by, day)
+      == (replaced_from is some(first) and first <= day)
+  }
+
+  decreases max(last_day - epoch_day(request.today), 0)
+
+  claim rules.double_running_cents(request, link, excused_by, last_day)
+    == if replaced_from is some(first) {
+      billing.rent_cents(link.monthly_charge, max(first - 1, epoch_day(request.today)), last_day)
+    } else {
+      0
+    }
+
+  time.epoch_day_round_trip(request.today)
+  if last_day > epoch_day(request.today) {
+    double_running_is_one_period(request, link, excused_by, replaced_from, last_day - 1)
+  }
+}
+
+// Double-running is never more than the rent that it's a part of.
+pub proof fn double_running_is_within_rent(
+  request: Request,
+  link: Link,
+  excused_by: Text?,
+  last_day: DayNumber,
+) {
+  decreases max(last_day - epoch_day(request.today), 0)
+
+  claim rules.double_running_cents(request, link, excused_by, last_day)
+    <= billing.rent_cents(link.monthly_charge, epoch_day(request.today), last_day)
+
+  time.epoch_day_round_trip(request.today)
+  if last_day > epoch_day(request.today) {
+    double_running_is_within_rent(request, link, excused_by, last_day - 1)
+    billing.rent_only_accrues(link.monthly_charge, last_day - 1, last_day)
+  }
 }
 
 // Returns the dates and costs of ending a link on `last_day`.
@@ -57,8 +118,6 @@ pub fn exit_on(
   claim result.link == name and epoch_day(result.last_day) == last_day
   claim result.excused_by == excused_by
 
-  var replacements = copy link.replaced_by
-  if excused_by is some(order_name) { replacements.push(order_name) }
   fee = billing.share(remaining_commitment(link, last_day), link.exit_fee_percent)
 
   Exit {
@@ -67,7 +126,7 @@ pub fn exit_on(
     last_day: Date.from_day_number(last_day),
     excused_by,
     rent: rent_through(request, link, last_day),
-    double_running: double_running(request, link, replacements, last_day),
+    double_running: double_running(request, link, excused_by, last_day),
     exit_fee: if excused_by is none { fee } else { 0 },
   }
 }

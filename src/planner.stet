@@ -15,6 +15,11 @@ pub fn plan(request: Request) -> Plan fails Problem {
   claim if succeeds { is_valid_plan(request, result.exits) }
   claim if succeeds { result.totals.adds_up(result.exits) }
 
+  // Double-running is a part of the rent, and never more than it.
+  claim if succeeds {
+    every exit in result.exits { exit.double_running <= exit.rent }
+  }
+
   // Waivers never raise the cost, or the fees within it.
   claim if succeeds {
     result.saving == result.without_waivers.cost - result.totals.cost
@@ -67,6 +72,7 @@ pub fn plan(request: Request) -> Plan fails Problem {
     baseline_is_cheapest(request, unexcused, other)
   }
 
+  proof rents_include_double_running(request, chosen)
   totals = Totals.of(chosen)
   without_waivers = Totals.of(unexcused)
   prove totals.cost.units == total_cents(chosen)

@@ -54,12 +54,39 @@ pub spec fn excuses(request: Request, link: Link, order: Order, last_day: Int) -
     and overlap_is_complete(request, link, order, last_day)
 }
 
+// The order takes over the link's traffic, or excuses its fee.
+pub spec fn is_replacement(link: Link, excused_by: Text?, order_name: Text) -> Bool {
+  link.replaced_by.has(order_name) or excused_by == order_name
+}
+
+pub spec fn has_live_replacement(
+  request: Request,
+  link: Link,
+  excused_by: Text?,
+  day: Int,
+) -> Bool {
+  any name, order in request.orders {
+    is_replacement(link, excused_by, name) and epoch_day(order.live_on) <= day
+  }
+}
+
+// Adds up the rent for each day after today, through `day`, on which a replacement is live too.
+pub spec fn double_running_cents(request: Request, link: Link, excused_by: Text?, day: Int) -> Int {
+  decreases max(day - epoch_day(request.today), 0)
+
+  if day <= epoch_day(request.today) { return 0 }
+  earlier = double_running_cents(request, link, excused_by, day - 1)
+  if not has_live_replacement(request, link, excused_by, day) { return earlier }
+  earlier + rent_cents(link.monthly_charge, day - 1, day)
+}
+
 // The exit is safe, gives the carrier its notice, and states what is owed.
 pub spec fn is_valid_exit(request: Request, link: Link, exit: Exit) -> Bool {
   last_day = epoch_day(exit.last_day)
   may_end(request, link, last_day)
     and epoch_day(exit.notice_on) + link.notice_days == last_day
     and exit.rent.units == rent_cents(link.monthly_charge, epoch_day(request.today), last_day)
+    and exit.double_running.units == double_running_cents(request, link, exit.excused_by, last_day)
     and if exit.excused_by is some(name) {
       request.orders.get(name) is some(order)
         and excuses(request, link, order, last_day)

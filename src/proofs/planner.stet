@@ -113,6 +113,16 @@ proof fn rent_rises_with_time(request: Request, link: Link) {
   }
 }
 
+proof fn rents_include_double_running(request: Request, all: [Exit]) {
+  require rules.retires_every_link(request, all)
+
+  claim every at, exit in all { exit.double_running <= exit.rent } by {
+    link = request.links.entry_list()[at].value
+    time.epoch_day_round_trip(exit.last_day)
+    exits.double_running_is_within_rent(request, link, exit.excused_by, epoch_day(exit.last_day))
+  }
+}
+
 proof fn waiting_never_pays(request: Request, link: Link, unexcused: Exit, other: Exit) {
   require is_valid_exit(request, link, unexcused), ends_earliest(request, link, unexcused)
   require is_valid_exit(request, link, other),
