@@ -28,6 +28,11 @@ pub data Totals { rent: Money, double_running: Money, exit_fees: Money, cost: Mo
 
 pub fn Totals.of(exits: [Exit]) -> Totals fails Problem {
   claim if succeeds { result.adds_up(exits) }
+  claim if every exit in exits { exit.double_running <= exit.rent } {
+    succeeds == (exits.sum(exit => exit.rent.units + exit.exit_fee.units) <= Int.max_value())
+  }
+
+  claim if fails { fails :total_too_large }
 
   var rent: Money = 0, double_running: Money = 0, exit_fees: Money = 0
   for exit in exits {

@@ -12,6 +12,10 @@ import ./waivers
 
 // Plans how to retire every link in the request, for the least rent and exit fees together.
 pub fn plan(request: Request) -> Plan fails Problem {
+  // Every sound request gets a plan, and any other is refused for a mistake that it really has.
+  claim succeeds == (rules.is_well_formed(request) and rules.has_plan_that_fits(request))
+  claim if fails problem { rules.has_problem(request, problem) }
+
   claim if succeeds { is_valid_plan(request, result.exits) }
   claim if succeeds { result.totals.adds_up(result.exits) }
 
@@ -73,6 +77,7 @@ pub fn plan(request: Request) -> Plan fails Problem {
   }
 
   proof rents_include_double_running(request, chosen)
+  proof rents_include_double_running(request, unexcused)
   totals = Totals.of(chosen)
   without_waivers = Totals.of(unexcused)
   prove totals.cost.units == total_cents(chosen)
@@ -84,6 +89,11 @@ pub fn plan(request: Request) -> Plan fails Problem {
 // less than the fee for that day.
 fn unexcused_exits(request: Request) -> List<Exit> {
   claim if succeeds { is_baseline(request, result) }
+  claim if fails problem {
+    problem is :past_the_calendar(name)
+      and request.links.get(name) is some(link)
+      and not rules.can_ever_end(request, link)
+  }
 
   var unexcused = List<Exit>()
   for link in request.links.entry_list() {

@@ -65,6 +65,17 @@ test "a total that doesn't fit is refused" {
   expect plan(request_of(List.filled(1000, link), [])) fails :total_too_large
 }
 
+test "the largest total is planned, and one cent more is refused" {
+  dearest = Link { ..sample_link(), monthly_charge: 1_000_000_000, term_end: date("9999-12-31") }
+  var links = List.filled(964, dearest)
+  links.push(Link { ..dearest, term_end: date("2198-04-30") })
+  links.push(Link { ..dearest, monthly_charge: 368_547_758.07, term_end: date("2027-01-31") })
+  expect plan(request_of(links, [])).totals.cost.units == Int.max_value()
+
+  links[links.size - 1].monthly_charge += 0.01
+  expect plan(request_of(links, [])) fails :total_too_large
+}
+
 fn plan_with_waivers(links: [Link], orders: [Order]) -> Plan {
   plan(request_of(links, orders, Waiver { min_value_percent: 100 }))
 }

@@ -2,6 +2,7 @@
 import json { Json }
 import time { Date }
 import ./billing { Money, MonthlyCharge, Percent }
+import ./rules
 
 // No period can be longer than the calendar, which has the years 0 to 9999.
 pub type Days = Int where 0 <= it <= 3_652_425
@@ -91,6 +92,9 @@ pub fn Request.from_json(source: [u8]) -> Request fails json.Error {
 
 // Fails with the first mistake that the types can't rule out.
 pub fn Request.validate(self) fails Problem {
+  claim succeeds == rules.is_well_formed(self)
+  claim if fails problem { rules.has_problem(self, problem) }
+
   for name, carrier in @carriers {
     waiver = carrier.waiver else continue
     if waiver.valid_from is some(first) and waiver.valid_until is some(last) and last < first {

@@ -1,9 +1,9 @@
 // The rules that a plan has to keep. Nothing here runs: the claims in other modules use these
 // terms.
-import time { epoch_day }
+import time { DayNumber, epoch_day }
 import ./billing { rent_cents }
 import ./plan { Exit }
-import ./request { Link, Order, Request, Waiver }
+import ./request { Link, Order, Problem, Request, Waiver }
 
 // Both links are in service from the day when the order goes live, through the old one's last day.
 pub spec fn overlap_is_complete(request: Request, link: Link, order: Order, last_day: Int) -> Bool {
@@ -122,3 +122,57 @@ pub spec fn uses_no_waivers(exits: [Exit]) -> Bool {
 pub spec fn cost_cents(exit: Exit) -> Int { exit.rent.units + exit.exit_fee.units }
 
 pub spec fn total_cents(exits: [Exit]) -> Int { exits.sum(exit => cost_cents(exit)) }
+
+pub spec fn is_ever_offered(waiver: Waiver) -> Bool {
+  any day: DayNumber { is_offered_on(waiver, day) }
+}
+
+// Every name is listed, and every waiver is offered on some day.
+pub spec fn is_well_formed(request: Request) -> Bool {
+  (every _, carrier in request.carriers {
+    if carrier.waiver is some(waiver) { is_ever_offered(waiver) }
+  })
+    and (every _, order in request.orders { request.carriers.has(order.carrier) })
+    and every _, link in request.links { names_are_listed(request, link) }
+}
+
+pub spec fn names_are_listed(request: Request, link: Link) -> Bool {
+  request.carriers.has(link.carrier) and every name in link.replaced_by { request.orders.has(name) }
+}
+
+pub spec fn can_ever_end(request: Request, link: Link) -> Bool {
+  any day: DayNumber { may_end(request, link, day) }
+}
+
+// Some plan with no waivers keeps the rules, and its cost fits in 64 bits of cents.
+pub spec fn has_plan_that_fits(request: Request) -> Bool {
+  any exits: [Exit] {
+    is_valid_plan(request, exits)
+      and uses_no_waivers(exits)
+      and total_cents(exits) <= Int.max_value()
+  }
+}
+
+// What the problem says is true of the request, and of each link, order or carrier that it names.
+pub spec fn has_problem(request: Request, problem: Problem) -> Bool {
+  match problem {
+    :unknown_link_carrier(name, carrier) => request.links.get(name) is some(link)
+      and link.carrier == carrier
+      and not request.carriers.has(carrier)
+    :unknown_order_carrier(name, carrier) => request.orders.get(name) is some(order)
+      and order.carrier == carrier
+      and not request.carriers.has(carrier)
+    :unknown_replacement(name, order) => request.links.get(name) is some(link)
+      and link.replaced_by.has(order)
+      and not request.orders.has(order)
+    :empty_waiver_period(name) => request.carriers.get(name) is some(carrier)
+      and carrier.waiver is some(waiver)
+      and not is_ever_offered(waiver)
+    :past_the_calendar(name) => request.links.get(name) is some(link)
+      and names_are_listed(request, link)
+      and not can_ever_end(request, link)
+    :total_too_large => (any exits: [Exit] {
+      is_valid_plan(request, exits) and uses_no_waivers(exits)
+    }) and not has_plan_that_fits(request)
+  }
+}
