@@ -31,6 +31,9 @@ pub fn plan(request: Request) -> Plan fails Problem {
       and result.totals.exit_fees <= result.without_waivers.exit_fees
   }
 
+  // A waiver is used only if it saves at least a cent.
+  claim if succeeds { rules.every_waiver_saves(request, result.exits) }
+
   // No plan is cheaper, whatever its dates and its pairing.
   claim if succeeds {
     every other: [Exit] {
@@ -62,6 +65,7 @@ pub fn plan(request: Request) -> Plan fails Problem {
   chosen = paired_exits(request, unexcused, pairing)
 
   proof pairing_delivers_its_gain(request, unexcused, savings, pairing, chosen)
+  proof waivers_beat_every_fee(request, unexcused, chosen)
   prove every other: [Exit] {
     if is_valid_plan(request, other) { total_cents(chosen) <= total_cents(other) }
   } by {

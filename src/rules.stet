@@ -123,6 +123,21 @@ pub spec fn cost_cents(exit: Exit) -> Int { exit.rent.units + exit.exit_fee.unit
 
 pub spec fn total_cents(exits: [Exit]) -> Int { exits.sum(exit => cost_cents(exit)) }
 
+// The exit costs at least a cent less than paying the fee would, on any day.
+pub spec fn beats_paying_the_fee(request: Request, link: Link, exit: Exit) -> Bool {
+  every other: Exit {
+    if is_valid_exit(request, link, other) and other.excused_by is none {
+      cost_cents(exit) < cost_cents(other)
+    }
+  }
+}
+
+pub spec fn every_waiver_saves(request: Request, exits: [Exit]) -> Bool {
+  every at, link in request.links.entry_list() {
+    exits[at].excused_by is none or beats_paying_the_fee(request, link.value, exits[at])
+  }
+}
+
 pub spec fn is_ever_offered(waiver: Waiver) -> Bool {
   any day: DayNumber { is_offered_on(waiver, day) }
 }

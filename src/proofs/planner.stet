@@ -94,6 +94,12 @@ spec fn follows_pairing(
   }
 }
 
+spec fn waivers_beat_baseline(unexcused: [Exit], chosen: [Exit]) -> Bool {
+  every at, exit in chosen {
+    exit.excused_by is none or cost_cents(exit) < cost_cents(unexcused[at])
+  }
+}
+
 spec fn column_of(request: Request, exit: Exit) -> Int? {
   request.orders.entry_list().find_where(order => exit.excused_by == order.key)
 }
@@ -214,7 +220,7 @@ proof fn pairing_delivers_its_gain(
   chosen: [Exit],
 ) {
   require unexcused.size == request.links.size, chosen.size == request.links.size
-  require is_savings_table(request, unexcused, savings)
+  require uses_no_waivers(unexcused), is_savings_table(request, unexcused, savings)
   require matching.is_pairing(pairing, savings.size, request.orders.size)
   require every row, choice in pairing {
     if choice is some(column) { savings[row][column] > 0 }
@@ -224,10 +230,28 @@ proof fn pairing_delivers_its_gain(
 
   claim 0 <= matching.total_gain(savings, pairing) <= total_cents(unexcused) - total_cents(chosen)
   claim chosen.sum(exit => exit.exit_fee.units) <= unexcused.sum(exit => exit.exit_fee.units)
+  claim waivers_beat_baseline(unexcused, chosen)
 
   prove every at in 0..chosen.size {
     0
       <= matching.gain_of(savings[at], pairing[at])
       <= cost_cents(unexcused[at]) - cost_cents(chosen[at])
+  }
+}
+
+proof fn waivers_beat_every_fee(request: Request, unexcused: [Exit], chosen: [Exit]) {
+  require is_baseline(request, unexcused), chosen.size == unexcused.size
+  require waivers_beat_baseline(unexcused, chosen)
+
+  claim rules.every_waiver_saves(request, chosen)
+
+  prove every at, link in request.links.entry_list() {
+    every other: Exit {
+      if is_valid_exit(request, link.value, other) and other.excused_by is none {
+        cost_cents(unexcused[at]) <= cost_cents(other)
+      }
+    }
+  } by {
+    waiting_never_pays(request, link.value, unexcused[at], other)
   }
 }
