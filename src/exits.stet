@@ -3,7 +3,7 @@ import time { Date, DayNumber, epoch_day }
 import ./billing { Charge }
 import ./plan { Exit }
 import ./request { Link, Order, Request }
-import ./rules
+import ./rules { rent_to }
 
 // The day at whose end the link has run beside the order for long enough.
 pub fn overlap_end(request: Request, link: Link, order: Order) -> Int {
@@ -32,6 +32,17 @@ pub fn remaining_commitment(link: Link, last_day: DayNumber) -> Charge {
 
 pub fn rent_through(request: Request, link: Link, last_day: DayNumber) -> Charge {
   billing.rent(link.monthly_charge, request.today.day_number(), last_day)
+}
+
+pub proof fn rent_rises_with_time(request: Request, link: Link) {
+  claim every day: DayNumber {
+    every later: DayNumber {
+      if day <= later { rent_to(request, link, day) <= rent_to(request, link, later) }
+    }
+  } by {
+    billing.rent_only_accrues(link.monthly_charge, day, later)
+    billing.rent_only_accrues(link.monthly_charge, epoch_day(request.today), later)
+  }
 }
 
 // The first day on which an order that takes the link's traffic, or excuses its fee, is live.

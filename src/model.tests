@@ -83,6 +83,13 @@ fn least_cost(choices: [List<Exit>], free_orders: [Text]) -> Money {
   costs.min() else panic("a link can always pay its fee")
 }
 
+// The link could have had `other` for no more, and would have ended sooner or needed no waiver.
+fn is_preferred(other: Exit, exit: Exit, chosen: [Exit]) -> Bool {
+  if other.rent + other.exit_fee > exit.rent + exit.exit_fee { return false }
+  if other.excused_by is none { return other != exit }
+  other.last_day < exit.last_day and not chosen.any(rival => rival.excused_by == other.excused_by)
+}
+
 fn sometimes<T>(edit rng: Rng, take value: T) -> T? {
   if rng.below(3) == 0 { value } else { none }
 }
@@ -135,7 +142,7 @@ fn random_request(edit rng: Rng, scale: Int) -> Request {
 
 test "the plan is the model's cheapest, and has the model's dates and amounts" {
   // With charges of a few cents, rounding and ties decide the plan.
-  scale = each(50, 1_000_000)
+  scale = each(10, 50, 1_000_000)
   var rng = random.new(scale), plans_that_save = 0
   for _ in 0..200 {
     request = random_request(edit rng, scale)
@@ -143,7 +150,11 @@ test "the plan is the model's cheapest, and has the model's dates and amounts" {
     choices = request.links.keys().map(name => choices_for(request, name))
 
     expect chosen.exits.size == choices.size
-    for at, exit in chosen.exits { expect choices[at].has(exit) }
+    for at, exit in chosen.exits {
+      expect choices[at].has(exit)
+      expect not choices[at].any(other => is_preferred(other, exit, chosen.exits))
+    }
+
     expect chosen.totals.cost == least_cost(choices, request.orders.keys())
     expect chosen.without_waivers.cost == least_cost(choices, [])
     expect chosen.totals.exit_fees <= chosen.without_waivers.exit_fees

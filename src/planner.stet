@@ -7,7 +7,8 @@ import ./exits
 import ./matching { Gain }
 import ./plan { Exit, Plan, Totals }
 import ./request { Link, Order, Problem, Request }
-import ./rules { cost_cents, is_valid_exit, is_valid_plan, total_cents, uses_no_waivers }
+import ./rules { cost_cents, is_valid_exit, is_valid_plan, rent_to, total_cents, uses_no_waivers }
+import ./ties
 import ./waivers
 
 // Plans how to retire every link in the request, for the least rent and exit fees together.
@@ -41,6 +42,9 @@ pub fn plan(request: Request) -> Plan fails Problem {
     }
   }
 
+  // Each link ends on the earliest day that gives its least cost.
+  claim if succeeds { rules.ending_sooner_costs_more(request, result.exits) }
+
   // The saving is measured against a real plan with no waivers, and the cheapest of those.
   claim if succeeds {
     any other: [Exit] {
@@ -62,9 +66,12 @@ pub fn plan(request: Request) -> Plan fails Problem {
   unexcused = unexcused_exits(request)
   savings = savings_table(request, unexcused)
   pairing = matching.best_pairing(savings, request.orders.size)
-  chosen = paired_exits(request, unexcused, pairing)
+  var chosen = paired_exits(request, unexcused, pairing)
+  spec paired = chosen
+  ties.end_sooner(request, edit chosen)
 
-  proof pairing_delivers_its_gain(request, unexcused, savings, pairing, chosen)
+  proof pairing_delivers_its_gain(request, unexcused, savings, pairing, paired)
+  proof totals_are_no_worse(chosen, paired)
   proof waivers_beat_every_fee(request, unexcused, chosen)
   prove every other: [Exit] {
     if is_valid_plan(request, other) { total_cents(chosen) <= total_cents(other) }
@@ -80,6 +87,7 @@ pub fn plan(request: Request) -> Plan fails Problem {
     baseline_is_cheapest(request, unexcused, other)
   }
 
+  proof no_sooner_day_is_as_cheap(request, unexcused, chosen)
   proof rents_include_double_running(request, chosen)
   proof rents_include_double_running(request, unexcused)
   totals = Totals.of(chosen)
@@ -127,7 +135,7 @@ fn savings_table(request: Request, unexcused: [Exit]) -> List<List<Gain>> {
 fn saving(request: Request, link: Link, unexcused: Exit, order: Order) -> Gain {
   claim is_best_saving(request, link, unexcused, order, result)
 
-  proof rent_rises_with_time(request, link)
+  proof exits.rent_rises_with_time(request, link)
   earliest = unexcused.last_day.day_number()
   last_day = waivers.first_excused_end(request, link, order, earliest) else return 0
   max((unexcused.cost() - exits.rent_through(request, link, last_day)).units, 0)
@@ -139,6 +147,7 @@ fn paired_exits(request: Request, unexcused: [Exit], pairing: [Int?]) -> List<Ex
 
   claim is_valid_plan(request, result)
   claim follows_pairing(request, unexcused, pairing, result)
+  claim only_waivers_wait(unexcused, result)
 
   links = request.links.entry_list()
   orders = request.orders.entry_list()
@@ -155,7 +164,7 @@ fn excused_exit(request: Request, link: Link, unexcused: Exit, order_name: Text)
   claim result.link == unexcused.link and result.excused_by == order_name
   claim makes_the_most_of(request, link, unexcused, request.orders[order_name], result)
 
-  proof rent_rises_with_time(request, link)
+  proof exits.rent_rises_with_time(request, link)
   earliest = unexcused.last_day.day_number()
   last_day = waivers.first_excused_end(request, link, request.orders[order_name], earliest)
     else panic("a link is only paired with an order that can excuse it")

@@ -20,6 +20,10 @@ pub spec fn may_end(request: Request, link: Link, last_day: Int) -> Bool {
     }
 }
 
+pub spec fn rent_to(request: Request, link: Link, day: Int) -> Int {
+  billing.rent_cents(link.monthly_charge, epoch_day(request.today), day)
+}
+
 pub spec fn remaining_cents(link: Link, last_day: Int) -> Int {
   rent_cents(link.monthly_charge, last_day, epoch_day(link.term_end))
 }
@@ -135,6 +139,19 @@ pub spec fn beats_paying_the_fee(request: Request, link: Link, exit: Exit) -> Bo
 pub spec fn every_waiver_saves(request: Request, exits: [Exit]) -> Bool {
   every at, link in request.links.entry_list() {
     exits[at].excused_by is none or beats_paying_the_fee(request, link.value, exits[at])
+  }
+}
+
+// It would cost more to end any one link sooner, whether it paid its fee, kept its order or took
+// one that's unused.
+pub spec fn ending_sooner_costs_more(request: Request, exits: [Exit]) -> Bool {
+  every at, exit in exits {
+    every sooner: Exit {
+      if is_valid_plan(request, exits.with_item_at(at, sooner))
+          and epoch_day(sooner.last_day) < epoch_day(exit.last_day) {
+        cost_cents(sooner) > cost_cents(exit)
+      }
+    }
   }
 }
 

@@ -17,10 +17,6 @@ spec fn is_baseline(request: Request, unexcused: [Exit]) -> Bool {
     }
 }
 
-spec fn rent_to(request: Request, link: Link, day: Int) -> Int {
-  billing.rent_cents(link.monthly_charge, epoch_day(request.today), day)
-}
-
 spec fn can_wait_for(
   request: Request,
   link: Link,
@@ -100,23 +96,20 @@ spec fn waivers_beat_baseline(unexcused: [Exit], chosen: [Exit]) -> Bool {
   }
 }
 
+spec fn only_waivers_wait(unexcused: [Exit], chosen: [Exit]) -> Bool {
+  every at, exit in chosen {
+    if exit.excused_by is none {
+      epoch_day(exit.last_day) <= epoch_day(unexcused[at].last_day)
+    }
+  }
+}
+
 spec fn column_of(request: Request, exit: Exit) -> Int? {
   request.orders.entry_list().find_where(order => exit.excused_by == order.key)
 }
 
 spec fn pairing_of(request: Request, other: [Exit]) -> [Int?] {
   other.map(exit => column_of(request, exit))
-}
-
-proof fn rent_rises_with_time(request: Request, link: Link) {
-  claim every day: DayNumber {
-    every later: DayNumber {
-      if day <= later { rent_to(request, link, day) <= rent_to(request, link, later) }
-    }
-  } by {
-    billing.rent_only_accrues(link.monthly_charge, day, later)
-    billing.rent_only_accrues(link.monthly_charge, epoch_day(request.today), later)
-  }
 }
 
 proof fn rents_include_double_running(request: Request, all: [Exit]) {
@@ -253,5 +246,41 @@ proof fn waivers_beat_every_fee(request: Request, unexcused: [Exit], chosen: [Ex
     }
   } by {
     waiting_never_pays(request, link.value, unexcused[at], other)
+  }
+}
+
+proof fn totals_are_no_worse(chosen: [Exit], paired: [Exit]) {
+  require ties.are_no_worse(chosen, paired)
+
+  claim total_cents(chosen) <= total_cents(paired)
+  claim chosen.sum(exit => exit.exit_fee.units) <= paired.sum(exit => exit.exit_fee.units)
+}
+
+// A sooner exit that pays the fee is dearer. One that's excused can't be cheaper, as the plan is
+// the cheapest, and can't cost the same, as the ties are settled.
+proof fn no_sooner_day_is_as_cheap(request: Request, unexcused: [Exit], chosen: [Exit]) {
+  require is_baseline(request, unexcused), is_valid_plan(request, chosen)
+  require only_waivers_wait(unexcused, chosen), rules.every_waiver_saves(request, chosen)
+  require every at, link in request.links.values() {
+    ties.wins_its_ties(request, link, chosen[at], chosen)
+  }
+
+  require every other: [Exit] {
+    if is_valid_plan(request, other) { total_cents(chosen) <= total_cents(other) }
+  }
+
+  claim rules.ending_sooner_costs_more(request, chosen)
+
+  prove every at, exit in chosen {
+    every sooner: Exit {
+      if is_valid_plan(request, chosen.with_item_at(at, sooner))
+          and epoch_day(sooner.last_day) < epoch_day(exit.last_day) {
+        cost_cents(sooner) > cost_cents(exit)
+      }
+    }
+  } by {
+    time.epoch_day_round_trip(sooner.last_day)
+    prove is_valid_exit(request, request.links.values()[at], sooner)
+    prove cost_cents(sooner) >= cost_cents(exit)
   }
 }

@@ -1,0 +1,143 @@
+// Ends each link on the earliest day that gives its cost.
+//
+// The pairing only compares savings. If a link costs less than a cent a day, some of its days are
+// free, so two orders can save the same on it and yet end it on different days.
+import time { DayNumber, epoch_day }
+import ./exits
+import ./plan { Exit }
+import ./request { Link, Request }
+import ./rules { cost_cents, is_valid_exit, is_valid_plan }
+import ./waivers
+
+// Moves links to unused orders that end them sooner, until there are none. A link that moves frees
+// its order, which may suit a link that was already passed.
+pub fn end_sooner(request: Request, edit chosen: List<Exit>) {
+  proved require is_valid_plan(request, chosen)
+
+  claim is_valid_plan(request, chosen) and are_no_worse(chosen, old chosen)
+  claim every at, link in request.links.values() {
+    wins_its_ties(request, link, chosen[at], chosen)
+  }
+
+  spec start = chosen
+  links = request.links.values()
+  var used = Set.of(chosen.map(exit => exit.excused_by))
+  loop {
+    invariant is_valid_plan(request, chosen) and are_no_worse(chosen, start)
+    invariant lists_used_orders(used, chosen)
+
+    var has_moved = false
+    for at, link in links {
+      invariant is_valid_plan(request, chosen) and are_no_worse(chosen, start)
+      invariant lists_used_orders(used, chosen)
+      invariant has_moved
+        or every done in 0..at { wins_its_ties(request, links[done], chosen[done], chosen) }
+
+      sooner = sooner_exit(request, link, chosen[at], used) else continue
+      _ = used.swap_remove(chosen[at].excused_by)
+      used.add(sooner.excused_by)
+      chosen[at] = sooner
+      has_moved = true
+    }
+
+    if not has_moved { return }
+  }
+}
+
+// Returns the soonest exit that an unused order gives an excused link, if its last day was free.
+fn sooner_exit(request: Request, link: Link, exit: Exit, used: Set<Text?>) -> Exit? {
+  proved require is_valid_exit(request, link, exit)
+
+  claim if result is some(sooner) {
+    is_valid_exit(request, link, sooner)
+      and sooner.link == exit.link
+      and epoch_day(sooner.last_day) < epoch_day(exit.last_day)
+      and is_no_worse(sooner, exit)
+      and is_available(sooner.excused_by, exit, used)
+  }
+
+  claim if result is none {
+    every other: Exit {
+      if is_sooner_tie(request, link, other, exit) {
+        not is_available(other.excused_by, exit, used)
+      }
+    }
+  }
+
+  if exit.excused_by is none { return none }
+  proof exits.rent_rises_with_time(request, link)
+  earliest = exits.earliest_end(request, link) else panic("a link that has an exit can end")
+  var last_day = exit.last_day.day_number()
+  if last_day == earliest or exits.rent_through(request, link, last_day - 1) < exit.rent {
+    return none
+  }
+
+  var soonest: Text? = none
+  for name, order in request.orders {
+    invariant earliest <= last_day
+    invariant if soonest is some(found) {
+      last_day < epoch_day(exit.last_day)
+        and is_available(found, exit, used)
+        and request.orders.get(found) is some(best)
+        and rules.excuses(request, link, best, last_day)
+    } else {
+      last_day == epoch_day(exit.last_day)
+    }
+
+    invariant soonest is not none or every seen, passed in request.orders {
+      _rest.has(seen) or not is_available(seen, exit, used) or every day: DayNumber {
+        if earliest <= day < last_day { not rules.excuses(request, link, passed, day) }
+      }
+    }
+
+    if used.has(name) and exit.excused_by != name { continue }
+    day = waivers.first_excused_end(request, link, order, earliest) else continue
+    if day < last_day {
+      last_day = day
+      soonest = name
+    }
+  }
+
+  exits.exit_on(request, exit.link, link, last_day, try soonest)
+}
+
+spec fn is_available(order_name: Text?, exit: Exit, used: Set<Text?>) -> Bool {
+  order_name == exit.excused_by or not used.has(order_name)
+}
+
+spec fn is_no_worse(exit: Exit, before: Exit) -> Bool {
+  epoch_day(exit.last_day) <= epoch_day(before.last_day)
+    and exit.rent <= before.rent
+    and exit.exit_fee == before.exit_fee
+    and (exit.excused_by is none) == (before.excused_by is none)
+}
+
+pub spec fn are_no_worse(chosen: [Exit], before: [Exit]) -> Bool {
+  chosen.size == before.size and every at, exit in chosen { is_no_worse(exit, before[at]) }
+}
+
+// Both exits are excused and cost the same, but `other` comes first.
+spec fn is_sooner_tie(request: Request, link: Link, other: Exit, exit: Exit) -> Bool {
+  is_valid_exit(request, link, other)
+    and other.excused_by is not none
+    and exit.excused_by is not none
+    and cost_cents(other) == cost_cents(exit)
+    and epoch_day(other.last_day) < epoch_day(exit.last_day)
+}
+
+spec fn is_used(order_name: Text?, chosen: [Exit]) -> Bool {
+  any exit in chosen { exit.excused_by == order_name }
+}
+
+spec fn lists_used_orders(used: Set<Text?>, chosen: [Exit]) -> Bool {
+  every name: Text? { name is none or used.has(name) == is_used(name, chosen) }
+}
+
+// Any order that would end the link sooner, for the same cost, is excusing another link.
+pub spec fn wins_its_ties(request: Request, link: Link, exit: Exit, chosen: [Exit]) -> Bool {
+  every other: Exit {
+    if is_sooner_tie(request, link, other, exit) {
+      other.excused_by != exit.excused_by and is_used(other.excused_by, chosen)
+    }
+  }
+}
