@@ -76,50 +76,71 @@ fn solve(gains: [List<Gain>], column_count: Size) -> Market {
 // How much gain is given up so that `row` can take a column.
 data Bid { loss: Int, row: Int, is_settled: Bool = false }
 
-// Fits one more row into the best pairing. It may take a column from another row, which takes
-// another in turn, until one finds a free column or goes without. Dijkstra's algorithm finds the
-// chain that gives up the least.
-fn Market.add_row(edit self, gains: [List<Gain>], new_row: Int) {
-  for column, gain in gains[new_row] {
-    @profits[new_row] = max(@profits[new_row], gain - @prices[column])
-  }
+// The search for a chain. It has the best bid for each column, and the best chain so far ends with
+// `last.row` taking `last_column`.
+data Search { bids: List<Bid>, last: Bid, last_column: Int? = none }
 
-  // The best chain so far ends with `last.row` taking `last_column`.
-  var last = Bid { loss: @profits[new_row], row: new_row }, last_column: Int? = none
-  var bids = List.filled(@prices.size, last)
+// Fits one more row into the best pairing. It may take a column from another row, which takes
+// another in turn, until one finds a free column or goes without.
+fn Market.add_row(edit self, gains: [List<Gain>], new_row: Int) {
+  @profits[new_row] = best_profit(gains[new_row], @prices)
+  search = @find_chain(gains, new_row)
+  @raise_prices(search.bids, new_row, search.last.loss)
+  @shift_chain(search)
+}
+
+fn best_profit(row: [Gain], prices: [Int]) -> Int {
+  var profit = 0
+  for column, gain in row { profit = max(profit, gain - prices[column]) }
+  profit
+}
+
+// Finds the chain that gives up the least, by Dijkstra's algorithm.
+fn Market.find_chain(self, gains: [List<Gain>], new_row: Int) -> Search {
+  going_without = Bid { loss: @profits[new_row], row: new_row }
+  var search = Search { bids: List.filled(@prices.size, going_without), last: going_without }
   var row = new_row, loss_so_far = 0
   loop {
-    going_without = loss_so_far + @profits[row]
-    if going_without < last.loss {
-      last = Bid { loss: going_without, row }
-      last_column = none
-    }
-
-    var nearest = 0, nearest_loss = last.loss
-    for column, gain in gains[row] {
-      edit bid = bids[column]
-      if bid.is_settled { continue }
-      loss = going_without + @prices[column] - gain
-      if loss < bid.loss { bid = Bid { loss, row } }
-      if loss < last.loss and @row_of[column] is none {
-        last = bid
-        last_column = column
-      }
-
-      if bid.loss < nearest_loss {
-        nearest = column
-        nearest_loss = bid.loss
-      }
-    }
-
-    if nearest_loss >= last.loss { break }
-    bids[nearest].is_settled = true
+    nearest = search.add_bids(self, gains, row, loss_so_far) else return search
+    search.bids[nearest].is_settled = true
     row = @row_of[nearest] else panic("a free column would have ended the chain")
-    loss_so_far = nearest_loss
+    loss_so_far = search.bids[nearest].loss
+  }
+}
+
+// Has `row` bid for each column that isn't settled. Returns the nearest of those columns, if a
+// chain through it could still be the best.
+fn Search.add_bids(
+  edit self,
+  market: Market,
+  gains: [List<Gain>],
+  row: Int,
+  loss_so_far: Int,
+) -> Int? {
+  going_without = loss_so_far + market.profits[row]
+  if going_without < @last.loss {
+    @last = Bid { loss: going_without, row }
+    @last_column = none
   }
 
-  @raise_prices(bids, new_row, last.loss)
-  @shift_chain(bids, last.row, last_column)
+  var nearest = 0, nearest_loss = @last.loss
+  for column, gain in gains[row] {
+    edit bid = @bids[column]
+    if bid.is_settled { continue }
+    loss = going_without + market.prices[column] - gain
+    if loss < bid.loss { bid = Bid { loss, row } }
+    if loss < @last.loss and market.row_of[column] is none {
+      @last = bid
+      @last_column = column
+    }
+
+    if bid.loss < nearest_loss {
+      nearest = column
+      nearest_loss = bid.loss
+    }
+  }
+
+  if nearest_loss < @last.loss { nearest } else { none }
 }
 
 // Raises the price of each contested column, until no row loses by moving along the best chain.
@@ -134,12 +155,12 @@ fn Market.raise_prices(edit self, bids: [Bid], new_row: Int, chain_loss: Int) {
 }
 
 // Works back from the chain's end, and gives each column that's vacated to the row that bid for it.
-fn Market.shift_chain(edit self, bids: [Bid], last_row: Int, last_column: Int?) {
-  var row = last_row, column = last_column
+fn Market.shift_chain(edit self, search: Search) {
+  var row = search.last.row, column = search.last_column
   loop {
     if column is some(taken) { @row_of[taken] = row }
     vacated = replace(edit @column_of[row], column) else return
-    row = bids[vacated].row
+    row = search.bids[vacated].row
     column = vacated
   }
 }
