@@ -1,10 +1,14 @@
 // Pairs the rows of a table with its columns, for the greatest total gain.
 //
-// The search is the Hungarian method, and isn't proved. It also finds evidence that its answer is
-// the best, which a small proved check reads. graph.min_cost_assignment gives no such evidence, and
-// its 32-bit costs can't hold a large contract in cents.
+// The search is the Hungarian method. It also finds evidence that its answer is the best, which a
+// small check reads, and it's proved always to pass. graph.min_cost_assignment gives no such
+// evidence, and its 32-bit costs can't hold a large contract in cents.
+part proofs/matching
 
-pub type Gain = Int where it >= 0
+// The search adds up three numbers that can each be as large as a gain.
+const max_gain = Int.max_value() / 3
+
+pub type Gain = Int where 0 <= it <= max_gain
 
 // Item r of a pairing is row r's column, if it has one. No column may be used twice.
 pub spec fn is_pairing(pairing: [Int?], row_count: Int, column_count: Int) -> Bool {
@@ -30,6 +34,8 @@ pub spec fn total_gain(gains: [List<Gain>], pairing: [Int?]) -> Int {
 pub fn best_pairing(gains: [List<Gain>], column_count: Size) -> List<Int?> {
   require every row in gains { row.size == column_count }
 
+  claim never panics
+  claim terminates
   claim is_pairing(result, gains.size, column_count)
   claim every row, choice in result {
     if choice is some(column) { gains[row][column] > 0 }
@@ -59,6 +65,10 @@ pub fn best_pairing(gains: [List<Gain>], column_count: Size) -> List<Int?> {
 data Market { column_of: List<Int?>, row_of: List<Int?>, profits: List<Int>, prices: List<Int> }
 
 fn solve(gains: [List<Gain>], column_count: Size) -> Market {
+  proved require every row in gains { row.size == column_count }
+
+  claim result.prices.size == column_count and result.is_solved(gains)
+
   var market = Market {
     column_of: List.filled(gains.size, none),
     row_of: List.filled(column_count, none),
@@ -69,27 +79,61 @@ fn solve(gains: [List<Gain>], column_count: Size) -> Market {
   // Any order finds a best pairing, but fewer rows are displaced if the highest bidders come first.
   top_gains = gains.map(row => row.max() else 0)
   rows = List.filled_by(gains.size, row => row).sorted_by(row => -top_gains[row])
-  for row in rows { market.add_row(gains, row) }
+  prove rows.size == gains.size and every row in rows { 0 <= row < gains.size }
+  prove every row in 0..gains.size { rows.has(row) }
+  prove every a in 0..rows.size {
+    every b in 0..a { rows[a] != rows[b] }
+  }
+
+  for at, row in rows {
+    invariant market.prices.size == column_count and market.is_stable(gains, none)
+    invariant every done in 0..at { market.is_content(gains, rows[done]) }
+    invariant every later in at..rows.size { market.column_of[rows[later]] is none }
+
+    market.add_row(gains, row)
+  }
+
   market
 }
 
 // How much gain is given up so that `row` can take a column.
-data Bid { loss: Int, row: Int, is_settled: Bool = false }
+data Bid {
+  loss: Int,
+  row: Int,
+  is_settled: Bool = false,
+  // How many bids were settled before this one.
+  turn: ProofOnly<Int> = proof_only(0),
+}
 
 // The search for a chain. It has the best bid for each column, and the best chain so far ends with
 // `last.row` taking `last_column`.
-data Search { bids: List<Bid>, last: Bid, last_column: Int? = none }
+data Search { new_row: Int, bids: List<Bid>, last: Bid, last_column: Int? = none }
 
 // Fits one more row into the best pairing. It may take a column from another row, which takes
 // another in turn, until one finds a free column or goes without.
 fn Market.add_row(edit self, gains: [List<Gain>], new_row: Int) {
+  proved require @is_stable(gains, none), 0 <= new_row < gains.size, @column_of[new_row] is none
+
+  claim @is_stable(gains, none) and @prices.size == (old @prices).size
+  claim @is_content(gains, new_row) and @keeps_content(old self, gains)
+  claim @admits_only(old self, new_row)
+
+  spec start = self
   @profits[new_row] = best_profit(gains[new_row], @prices)
+  prove @keeps_content(start, gains)
   search = @find_chain(gains, new_row)
+  spec searched = self
   @raise_prices(search.bids, new_row, search.last.loss)
-  @shift_chain(search)
+  proof raising_opens_the_chain(searched, self, gains, search)
+  @shift_chain(search, proof_only(gains))
 }
 
 fn best_profit(row: [Gain], prices: [Int]) -> Int {
+  proved require row.size == prices.size, every price in prices { price >= 0 }
+
+  claim 0 <= result <= max_gain
+  claim every column, gain in row { gain <= result + prices[column] }
+
   var profit = 0
   for column, gain in row { profit = max(profit, gain - prices[column]) }
   profit
@@ -97,12 +141,33 @@ fn best_profit(row: [Gain], prices: [Int]) -> Int {
 
 // Finds the chain that gives up the least, by Dijkstra's algorithm.
 fn Market.find_chain(self, gains: [List<Gain>], new_row: Int) -> Search {
+  proved require @is_ready_for(gains, new_row)
+
+  claim result.new_row == new_row and result.is_finished(self, gains)
+
   going_without = Bid { loss: @profits[new_row], row: new_row }
-  var search = Search { bids: List.filled(@prices.size, going_without), last: going_without }
+  var search = Search {
+    new_row,
+    bids: List.filled(@prices.size, going_without),
+    last: going_without,
+  }
+
   var row = new_row, loss_so_far = 0
   loop {
+    invariant search.is_sound(self, gains, loss_so_far)
+    invariant search.has_reached(self, row) and search.loss_to(self, row) == loss_so_far
+    invariant search.has_all_bids(self, gains, row)
+    decreases search.bids.size - search.settled_count()
+
     nearest = search.add_bids(self, gains, row, loss_so_far) else return search
-    search.bids[nearest].is_settled = true
+    spec before = search
+    search.bids[nearest] = Bid {
+      ..search.bids[nearest],
+      is_settled: true,
+      turn: proof_only(search.settled_count()),
+    }
+
+    proof settling_is_sound(before, search, self, gains, nearest)
     row = @row_of[nearest] else panic("a free column would have ended the chain")
     loss_so_far = search.bids[nearest].loss
   }
@@ -117,6 +182,19 @@ fn Search.add_bids(
   row: Int,
   loss_so_far: Int,
 ) -> Int? {
+  proved require market.is_ready_for(gains, @new_row), @is_sound(market, gains, loss_so_far)
+  proved require @has_reached(market, row), @loss_to(market, row) == loss_so_far
+  proved require @has_all_bids(market, gains, row)
+
+  claim @new_row == old @new_row
+  claim @is_sound(market, gains, loss_so_far) and @has_all_bids(market, gains, none)
+  claim if result is some(column) {
+    @is_nearest(column)
+  } else {
+    @has_no_open_bid_under(@last.loss)
+  }
+
+  spec start = self
   going_without = loss_so_far + market.profits[row]
   if going_without < @last.loss {
     @last = Bid { loss: going_without, row }
@@ -125,6 +203,19 @@ fn Search.add_bids(
 
   var nearest = 0, nearest_loss = @last.loss
   for column, gain in gains[row] {
+    invariant @improves_on(start) and @last.loss <= going_without
+    invariant @has_sound_end(market, gains, loss_so_far)
+    invariant @has_sound_bids(market, gains, loss_so_far)
+    invariant every done in 0..column {
+      @bids[done].loss <= going_without + market.prices[done] - gains[row][done]
+        and (@bids[done].is_settled or nearest_loss <= @bids[done].loss)
+    }
+
+    invariant nearest_loss >= @last.loss
+      or (0 <= nearest < column
+        and not @bids[nearest].is_settled
+        and @bids[nearest].loss == nearest_loss)
+
     edit bid = @bids[column]
     if bid.is_settled { continue }
     loss = going_without + market.prices[column] - gain
@@ -145,8 +236,22 @@ fn Search.add_bids(
 
 // Raises the price of each contested column, until no row loses by moving along the best chain.
 fn Market.raise_prices(edit self, bids: [Bid], new_row: Int, chain_loss: Int) {
+  proved require @is_matched(),
+    bids.size == @prices.size,
+    0 <= new_row < @profits.size,
+    @column_of[new_row] is none
+  proved require 0 <= chain_loss <= max_gain, @is_in_range()
+  proved require every column, bid in bids {
+    if bid.is_settled { 0 <= bid.loss <= chain_loss and @row_of[column] is not none }
+  }
+
+  claim @is_raised(old self, bids, new_row, chain_loss, bids.size)
+
+  spec start = self
   @profits[new_row] -= chain_loss
   for column, bid in bids {
+    invariant @is_raised(start, bids, new_row, chain_loss, column)
+
     if not bid.is_settled { continue }
     holder = @row_of[column] else panic("only a column that's held is settled")
     @prices[column] += chain_loss - bid.loss
@@ -155,9 +260,32 @@ fn Market.raise_prices(edit self, bids: [Bid], new_row: Int, chain_loss: Int) {
 }
 
 // Works back from the chain's end, and gives each column that's vacated to the row that bid for it.
-fn Market.shift_chain(edit self, search: Search) {
+fn Market.shift_chain(edit self, search: Search, gains: ProofOnly<[List<Gain>]>) {
+  proved require @is_ready_for(gains, search.new_row), search.has_open_chain(self, gains)
+
+  claim @is_stable(gains, none) and @admits_only(old self, search.new_row)
+  claim @profits == old @profits and @prices == old @prices
+
+  spec start = self
   var row = search.last.row, column = search.last_column
   loop {
+    invariant @profits == start.profits and @prices == start.prices
+    invariant @column_of.size == gains.size and @row_of.size == @prices.size
+    invariant search.has_reached(start, row) and @admits_only(start, search.new_row)
+    invariant start.is_fair_choice(gains, row, column) and @is_matched_except(column)
+    invariant every other, choice in @column_of {
+      start.is_fair_choice(gains, other, choice) or (other == search.new_row and choice is none)
+    }
+
+    invariant every other in 0..gains.size {
+      if search.has_reached(start, other)
+          and search.turn_of(start, other) <= search.turn_of(start, row) {
+        @column_of[other] == start.column_of[other]
+      }
+    }
+
+    decreases search.turn_of(start, row)
+
     if column is some(taken) { @row_of[taken] = row }
     vacated = replace(edit @column_of[row], column) else return
     row = search.bids[vacated].row
@@ -188,66 +316,33 @@ fn is_certified(gains: [List<Gain>], column_count: Size, market: Market) -> Bool
       and total_gain(gains, market.column_of) == market.profits.sum() + market.prices.sum()
   }
 
+  claim if market.prices.size == column_count and market.is_solved(gains) { result }
+
+  proof if market.is_stable(gains, none) { stable_market_gains_it_all(market, gains) }
   Market { column_of, row_of, profits, prices } = market
   if column_of.size != gains.size or profits.size != gains.size { return false }
-  if prices.size != column_count or prices.any(price => price < 0) { return false }
+  if row_of.size != column_count or prices.size != column_count { return false }
+  if prices.any(price => price < 0) { return false }
 
   var gained: i128 = 0
   for row, profit in profits {
     invariant bounds_gains(gains, profits, prices, row)
     invariant every done in 0..row {
       if column_of[done] is some(column) {
-        0 <= column < column_count
-          and column < row_of.size
-          and gains[done][column] > 0
-          and row_of[column] == done
+        0 <= column < column_count and gains[done][column] > 0 and row_of[column] == done
       }
     }
 
     if profit < 0 { return false }
     for column, gain in gains[row] {
-      if gain > profit + prices[column] { return false }
+      if gain - profit > prices[column] { return false }
     }
 
     column = column_of[row] else continue
+    if not (0 <= column < column_count) { return false }
     if gains[row][column] == 0 or row_of[column] != row { return false }
     gained += gains[row][column]
   }
 
   gained == profits.sum(profit => i128(profit)) + prices.sum(price => i128(price))
-}
-
-spec fn price_of(prices: [Int], choice: Int?) -> Int {
-  if choice is some(column) and 0 <= column < prices.size { prices[column] } else { 0 }
-}
-
-// A pairing pays each column's price at most once.
-proof fn prices_are_paid_once(prices: [Int], pairing: [Int?], count: Int) {
-  require 0 <= count <= pairing.size, is_pairing(pairing, pairing.size, prices.size)
-  require every price in prices { price >= 0 }
-  decreases count
-
-  claim range_list(0, count).sum(row => price_of(prices, pairing[row])) <= prices.sum()
-
-  if count > 0 {
-    rest = if pairing[count - 1] is some(column) { prices.with_item_at(column, 0) } else { prices }
-    prices_are_paid_once(rest, pairing, count - 1)
-  }
-}
-
-// No pairing gains more than all the profits and prices together.
-proof fn gain_is_bounded(gains: [List<Gain>], profits: [Int], prices: [Int], pairing: [Int?]) {
-  require profits.size == gains.size, every row in gains { row.size == prices.size }
-  require bounds_gains(gains, profits, prices, gains.size),
-    is_pairing(pairing, gains.size, prices.size)
-
-  claim total_gain(gains, pairing) <= profits.sum() + prices.sum()
-
-  // Each row gains at most its profit plus the price of its column.
-  sum_le(
-    range_list(0, gains.size),
-    row => gain_of(gains[row], pairing[row]),
-    row => profits[row] + price_of(prices, pairing[row]),
-  )
-  prices_are_paid_once(prices, pairing, gains.size)
 }
