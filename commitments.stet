@@ -28,7 +28,12 @@ pub type Exit = plans.Exit
 pub type Totals = plans.Totals
 
 // Plans how to retire every link in the request, for the least rent and exit fees together.
-pub fn plan(request: Request) -> Plan fails Problem { planner.plan(request) }
+pub fn plan(request: Request) -> Plan fails Problem {
+  // So the planner's claims hold of what callers get.
+  claim same as planner.plan
+
+  planner.plan(request)
+}
 
 // Lays out a plan as plain-text tables.
 pub fn render(chosen: Plan) -> Text { report.render(chosen) }

@@ -33,9 +33,8 @@ pub proof fn rent_only_accrues(monthly: MonthlyCharge, earlier: DayNumber, later
   time.date_round_trip_from_day(later)
 }
 
-// The next three lemmas say what rent comes to without using its formula. Rent starts on the day
-// after a date, so the calendar's very first day is never charged.
-const calendar_start: DayNumber = -719_528
+// 0000-01-01, which is never charged, since rent starts on the day after a date.
+pub const calendar_start: DayNumber = -719_528
 
 // A whole calendar month costs exactly the monthly charge.
 pub proof fn whole_month_costs_the_charge(monthly: MonthlyCharge, first: Date, last: Date) {

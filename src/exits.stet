@@ -12,6 +12,8 @@ pub fn overlap_end(request: Request, link: Link, order: Order) -> Int {
 
 // Returns the first day on which the link may end, or none if that's past the calendar's end.
 pub fn earliest_end(request: Request, link: Link) -> DayNumber? {
+  proved require rules.names_are_listed(request, link)
+
   claim every day: DayNumber {
     rules.may_end(request, link, day) == (result is some(earliest) and earliest <= day)
   }
@@ -45,8 +47,16 @@ pub proof fn rent_rises_with_time(request: Request, link: Link) {
   }
 }
 
+spec fn replacements_are_listed(request: Request, link: Link, excused_by: Text?) -> Bool {
+  every name: Text {
+    if rules.is_replacement(link, excused_by, name) { request.orders.has(name) }
+  }
+}
+
 // The first day on which an order that takes the link's traffic, or excuses its fee, is live.
 fn first_replaced_day(request: Request, link: Link, excused_by: Text?) -> DayNumber? {
+  proved require replacements_are_listed(request, link, excused_by)
+
   claim every day: DayNumber {
     rules.has_live_replacement(request, link, excused_by, day)
       == (result is some(first) and first <= day)
@@ -58,6 +68,8 @@ fn first_replaced_day(request: Request, link: Link, excused_by: Text?) -> DayNum
 }
 
 fn double_running(request: Request, link: Link, excused_by: Text?, last_day: DayNumber) -> Charge {
+  proved require replacements_are_listed(request, link, excused_by)
+
   claim result.units == rules.double_running_cents(request, link, excused_by, last_day)
 
   replaced_from = first_replaced_day(request, link, excused_by)

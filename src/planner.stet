@@ -14,6 +14,8 @@ import ./waivers
 // Plans how to retire every link in the request, for the least rent and exit fees together.
 pub fn plan(request: Request) -> Plan fails Problem {
   // Every sound request gets a plan, and any other is refused for a mistake that it really has.
+  claim never panics
+  claim terminates
   claim succeeds == (rules.is_well_formed(request) and rules.has_plan_that_fits(request))
   claim if fails problem { rules.has_problem(request, problem) }
 
@@ -100,6 +102,8 @@ pub fn plan(request: Request) -> Plan fails Problem {
 // The cheapest plan with no waivers. Each link ends as soon as it may, since a day's rent is never
 // less than the fee for that day.
 fn unexcused_exits(request: Request) -> List<Exit> {
+  proved require rules.is_well_formed(request)
+
   claim if succeeds { is_baseline(request, result) }
   claim if fails problem {
     problem is :past_the_calendar(name)
@@ -119,6 +123,7 @@ fn unexcused_exits(request: Request) -> List<Exit> {
 // Has a row for each link, and a column for each order.
 fn savings_table(request: Request, unexcused: [Exit]) -> List<List<Gain>> {
   require unexcused.size == request.links.size
+  proved require rules.is_well_formed(request)
 
   claim is_savings_table(request, unexcused, result)
 
@@ -133,6 +138,8 @@ fn savings_table(request: Request, unexcused: [Exit]) -> List<List<Gain>> {
 // The cents that the order would save on the link, after any rent that's paid to wait for it. This
 // is 0 if the order can't excuse the link, or isn't worth the wait.
 fn saving(request: Request, link: Link, unexcused: Exit, order: Order) -> Gain {
+  proved require rules.names_are_listed(request, link)
+
   claim is_best_saving(request, link, unexcused, order, result)
 
   proof exits.rent_rises_with_time(request, link)
@@ -142,8 +149,14 @@ fn saving(request: Request, link: Link, unexcused: Exit, order: Order) -> Gain {
 }
 
 fn paired_exits(request: Request, unexcused: [Exit], pairing: [Int?]) -> List<Exit> {
+  proved require rules.is_well_formed(request)
   proved require is_baseline(request, unexcused)
   proved require matching.is_pairing(pairing, request.links.size, request.orders.size)
+  proved require every at, link in request.links.entry_list() {
+    if pairing[at] is some(column) {
+      can_excuse(request, link.value, unexcused[at], request.orders.entry_list()[column].value)
+    }
+  }
 
   claim is_valid_plan(request, result)
   claim follows_pairing(request, unexcused, pairing, result)
@@ -158,7 +171,10 @@ fn paired_exits(request: Request, unexcused: [Exit], pairing: [Int?]) -> List<Ex
 }
 
 fn excused_exit(request: Request, link: Link, unexcused: Exit, order_name: Text) -> Exit {
+  proved require rules.names_are_listed(request, link)
   proved require is_valid_exit(request, link, unexcused)
+  proved require request.orders.get(order_name) is some(order)
+    and can_excuse(request, link, unexcused, order)
 
   claim is_valid_exit(request, link, result)
   claim result.link == unexcused.link and result.excused_by == order_name

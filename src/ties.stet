@@ -3,6 +3,7 @@
 // The pairing only compares savings. If a link costs less than a cent a day, some of its days are
 // free, so two orders can save the same on it and yet end it on different days.
 import time { DayNumber, epoch_day }
+import ./billing { calendar_start }
 import ./exits
 import ./plan { Exit }
 import ./request { Link, Request }
@@ -12,6 +13,7 @@ import ./waivers
 // Moves links to unused orders that end them sooner, until there are none. A link that moves frees
 // its order, which may suit a link that was already passed.
 pub fn end_sooner(request: Request, edit chosen: List<Exit>) {
+  proved require rules.is_well_formed(request)
   proved require is_valid_plan(request, chosen)
 
   claim is_valid_plan(request, chosen) and are_no_worse(chosen, old chosen)
@@ -25,11 +27,14 @@ pub fn end_sooner(request: Request, edit chosen: List<Exit>) {
   loop {
     invariant is_valid_plan(request, chosen) and are_no_worse(chosen, start)
     invariant lists_used_orders(used, chosen)
+    decreases days_in_service(chosen)
 
+    spec days_before = days_in_service(chosen)
     var has_moved = false
     for at, link in links {
       invariant is_valid_plan(request, chosen) and are_no_worse(chosen, start)
       invariant lists_used_orders(used, chosen)
+      invariant days_in_service(chosen) + Int(has_moved) <= days_before
       invariant has_moved
         or every done in 0..at { wins_its_ties(request, links[done], chosen[done], chosen) }
 
@@ -46,6 +51,7 @@ pub fn end_sooner(request: Request, edit chosen: List<Exit>) {
 
 // Returns the soonest exit that an unused order gives an excused link, if its last day was free.
 fn sooner_exit(request: Request, link: Link, exit: Exit, used: Set<Text?>) -> Exit? {
+  proved require rules.names_are_listed(request, link)
   proved require is_valid_exit(request, link, exit)
 
   claim if result is some(sooner) {
@@ -99,6 +105,10 @@ fn sooner_exit(request: Request, link: Link, exit: Exit, used: Set<Text?>) -> Ex
   }
 
   exits.exit_on(request, exit.link, link, last_day, try soonest)
+}
+
+spec fn days_in_service(chosen: [Exit]) -> Int {
+  chosen.sum(exit => exit.last_day.day_number() - calendar_start)
 }
 
 spec fn is_available(order_name: Text?, exit: Exit, used: Set<Text?>) -> Bool {

@@ -16,6 +16,8 @@ pub fn first_excused_end(
   order: Order,
   earliest: DayNumber,
 ) -> DayNumber? {
+  proved require request.carriers.has(link.carrier)
+
   claim if result is some(first) {
     earliest <= first and rules.excuses(request, link, order, first)
   }

@@ -27,6 +27,10 @@ spec fn can_wait_for(
   epoch_day(unexcused.last_day) <= day and rules.excuses(request, link, order, day)
 }
 
+spec fn can_excuse(request: Request, link: Link, unexcused: Exit, order: Order) -> Bool {
+  any day: DayNumber { can_wait_for(request, link, unexcused, order, day) }
+}
+
 // No day saves more than `gain` with this order, and some day saves that much, unless it's 0.
 spec fn is_best_saving(
   request: Request,
