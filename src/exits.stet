@@ -99,7 +99,6 @@ proof fn double_running_is_one_period(
       0
     }
 
-  time.epoch_day_round_trip(request.today)
   if last_day > epoch_day(request.today) {
     double_running_is_one_period(request, link, excused_by, replaced_from, last_day - 1)
   }
@@ -117,7 +116,6 @@ pub proof fn double_running_is_within_rent(
   claim rules.double_running_cents(request, link, excused_by, last_day)
     <= billing.rent_cents(link.monthly_charge, epoch_day(request.today), last_day)
 
-  time.epoch_day_round_trip(request.today)
   if last_day > epoch_day(request.today) {
     double_running_is_within_rent(request, link, excused_by, last_day - 1)
     billing.rent_only_accrues(link.monthly_charge, last_day - 1, last_day)

@@ -79,13 +79,9 @@ fn solve(gains: [List<Gain>], column_count: Size) -> Market {
   // Any order finds a best pairing, but fewer rows are displaced if the highest bidders come first.
   top_gains = gains.map(row => row.max() else 0)
   rows = List.filled_by(gains.size, row => row).sorted_by(row => -top_gains[row])
-  prove rows.size == gains.size and every row in rows { 0 <= row < gains.size }
-  prove every row in 0..gains.size { rows.has(row) }
-  prove every a in 0..rows.size {
-    every b in 0..a { rows[a] != rows[b] }
-  }
 
   for at, row in rows {
+    // The market is stable between rows, and every row that was added stays content.
     invariant market.prices.size == column_count and market.is_stable(gains, none)
     invariant every done in 0..at { market.is_content(gains, rows[done]) }
     invariant every later in at..rows.size { market.column_of[rows[later]] is none }
@@ -118,9 +114,7 @@ fn Market.add_row(edit self, gains: [List<Gain>], new_row: Int) {
   claim @is_content(gains, new_row) and @keeps_content(old self, gains)
   claim @admits_only(old self, new_row)
 
-  spec start = self
   @profits[new_row] = best_profit(gains[new_row], @prices)
-  prove @keeps_content(start, gains)
   search = @find_chain(gains, new_row)
   spec searched = self
   @raise_prices(search.bids, new_row, search.last.loss)
@@ -269,8 +263,6 @@ fn Market.shift_chain(edit self, search: Search, gains: ProofOnly<[List<Gain>]>)
   spec start = self
   var row = search.last.row, column = search.last_column
   loop {
-    invariant @profits == start.profits and @prices == start.prices
-    invariant @column_of.size == gains.size and @row_of.size == @prices.size
     invariant search.has_reached(start, row) and @admits_only(start, search.new_row)
     invariant start.is_fair_choice(gains, row, column) and @is_matched_except(column)
     invariant every other, choice in @column_of {

@@ -287,9 +287,6 @@ proof fn raising_opens_the_chain(
         0
       }
   }
-
-  prove after.keeps_content(before, gains)
-  prove every profit in after.profits { 0 <= profit <= max_gain }
 }
 
 spec fn price_of(prices: [Int], choice: Int?) -> Int {
