@@ -25,7 +25,8 @@
 
 ## Other rules
 - A waiver is used only if it saves at least a cent.
-- A link ends on the earliest day that gives its least cost.
+- A link ends on the earliest day that gives its least cost, and takes an unused order if that ends
+  it sooner for the same cost.
 - Where pairings cost the same, the same request always gets the same one. It needn't pair a link
   with the order that carries its traffic.
 - A link that runs past its term goes on at the same charge with no fee, and still needs notice.

@@ -25,9 +25,10 @@ Waivers save 250,000.00.
 Here the Milan–Vienna order is too small to excuse the old link on its own route. So the two links
 swap orders, and Geneva–Milan runs for two more months to wait for it.
 
-`--json` prints the plan as JSON. With no file, the request is read from standard input. The exit
-code is 1 for a mistake in the request, 2 for a wrong option or an unreadable file, and 3 if output
-was lost.
+`--json` prints the plan as JSON, as in [examples/backbone.plan.json](examples/backbone.plan.json).
+A link that isn't excused has no `excused_by`. With no file, the request is read from standard input.
+The exit code is 1 for a mistake in the request, 2 for a wrong option or an unreadable file, and 3 if
+output was lost.
 
 ## The library
 
@@ -64,27 +65,46 @@ charged by the day, and a fee is rounded to the nearest cent, with a half going 
 is the part of that rent that's paid while a replacement, or the excusing order, is live too. The new
 orders' own charges are the same in every plan, and are left out.
 
-On one core, 300 links and 300 orders with one carrier took 0.04 s, and 2,000 of each took up to 7 s.
+On one core, 300 links and 300 orders with one carrier took 0.04 s, and 2,000 of each took up to 15 s.
 10,000 of each across 20 carriers took 26 s and 800 MB.
 
 ## What's proved, checked and tested
 
 [src/rules.stet](src/rules.stet) states the rules, and [src/planner.stet](src/planner.stet) claims them.
 
-**Proved** of every plan that the library returns:
+**Proved of every request:**
+- Planning comes to an end, and doesn't panic.
+- The request gets a plan if, and only if, it's sound: every name is listed, no waiver's period is
+  empty, and its links can all be retired without waivers by 9999-12-31, for a cost that fits in 64
+  bits of cents.
+- A refusal names a mistake that the request really has, in the link, order or carrier that it names.
+
+**Proved of every plan:**
 - Every link is in it once, with its full notice, and no notice date is before `today`.
 - No link ends while it's needed, or before its overlap is complete with each order that takes its
   traffic or excuses its fee.
-- A fee is waived only for an order of enough value, from the same carrier, within the permitted
-  dates. Otherwise the contract's fee is charged.
-- The totals add up to the cent, and the saving is measured against the cheapest plan with no waivers.
-
-**Checked on every call.** The search for a pairing isn't proved. Its answer is checked, and a wrong
-one would panic. It's proved that once the check passes:
 - Each order excuses at most one link.
+- A fee is waived only for an order of enough value, from the same carrier, within the permitted
+  dates, and only if that saves at least a cent. Otherwise the contract's fee is charged.
 - The plan never costs more than using no waivers, and its fees are never higher either.
 - No plan that keeps the rules is cheaper, whatever its dates and its pairing.
+- Ending any one link sooner would break a rule or cost more, whether it paid its fee, kept its
+  order or took an unused one.
+- A link's double-running cost is its rent for just those days on which a replacement, or the
+  excusing order, is live too. It's never more than the link's rent.
+- The totals add up to the cent. The saving is measured against the cheapest plan with no waivers,
+  in which each link ends as soon as it may.
 
-**Only tested:** that a sound request gets a plan and a mistaken one is refused, the formula for rent
-by the day (which the proofs take as given), the double-running costs, and reading and printing. One
-test compares whole plans with a slow model that tries every date and pairing.
+**Proved of rent:** a whole calendar month costs exactly the monthly charge, any run of days in a
+month is less than a cent from its exact share, and splitting a period gains and loses no cent.
+
+**Where the proofs stop.** They start at a `Request`, and end at a `Plan` or a `Problem`. They assume
+that memory doesn't run out, and that Stet's own library keeps its claims, some of which it doesn't
+prove. They don't say how long planning takes, which of several mistakes is reported, or which of
+several links gets an order when the cost is the same.
+
+**Checked on every call,** as well as proved: that the pairing is the best one.
+
+**Only tested:** reading a request from JSON, the report, the text of the JSON and of each refusal,
+the exit codes, and which days of a month get its odd cents. One test compares whole plans with a
+slow model that tries every date and pairing.

@@ -7,7 +7,9 @@ import ./exits
 import ./matching { Gain }
 import ./plan { Exit, Plan, Totals }
 import ./request { Link, Order, Problem, Request }
-import ./rules { cost_cents, is_valid_exit, is_valid_plan, rent_to, total_cents, uses_no_waivers }
+import ./rules {
+  cost_cents, ends_earliest, is_valid_exit, is_valid_plan, rent_to, total_cents, uses_no_waivers,
+}
 import ./ties
 import ./waivers
 
@@ -47,12 +49,14 @@ pub fn plan(request: Request) -> Plan fails Problem {
   // Each link ends on the earliest day that gives its least cost.
   claim if succeeds { rules.ending_sooner_costs_more(request, result.exits) }
 
-  // The saving is measured against a real plan with no waivers, and the cheapest of those.
+  // The saving is measured against a real plan with no waivers, and the cheapest of those. Its
+  // links end as soon as they may, which decides how its cost is split between rent and fees.
   claim if succeeds {
     any other: [Exit] {
       is_valid_plan(request, other)
         and uses_no_waivers(other)
         and result.without_waivers.adds_up(other)
+        and every at, link in request.links.values() { ends_earliest(request, link, other[at]) }
     }
   }
 

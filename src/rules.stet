@@ -100,6 +100,12 @@ pub spec fn is_valid_exit(request: Request, link: Link, exit: Exit) -> Bool {
     }
 }
 
+pub spec fn ends_earliest(request: Request, link: Link, exit: Exit) -> Bool {
+  every day: DayNumber {
+    if may_end(request, link, day) { epoch_day(exit.last_day) <= day }
+  }
+}
+
 // Each link has one valid exit, in the request's order.
 pub spec fn retires_every_link(request: Request, exits: [Exit]) -> Bool {
   exits.size == request.links.size and every at, link in request.links.entry_list() {

@@ -3,12 +3,6 @@
 // saves all of its pairing's gain, and that gain is the greatest.
 part of planner
 
-spec fn ends_earliest(request: Request, link: Link, exit: Exit) -> Bool {
-  every day: DayNumber {
-    if rules.may_end(request, link, day) { epoch_day(exit.last_day) <= day }
-  }
-}
-
 spec fn is_baseline(request: Request, unexcused: [Exit]) -> Bool {
   rules.retires_every_link(request, unexcused)
     and uses_no_waivers(unexcused)
