@@ -38,6 +38,28 @@ test "a misspelled field, a repeated name or a forgotten replacement is refused"
   expect example_with(before, after) fails json.Error { .. }
 }
 
+// Returns what a caller would print if the JSON can't be read.
+fn refusal_of(source: [u8]) -> Text? {
+  _ = Request.from_json(source) catch e { return "{e}" }
+  none
+}
+
+test "a mistake in the JSON names its link, order or carrier, even on one line" {
+  (before, after, message) = each(
+    (": 75", ": 175", `"links.MIL-VIE-100G.exit_fee_percent": must be 0 to 100`),
+    (`"notice_days": 90,`, "", `"links.MIL-VIE-100G.notice_days": is needed`),
+    ("MIL-VIE-100G", "GVA-MIL-10G", `"links.GVA-MIL-10G": appears twice`),
+    ("120000", "null", `"orders.MIL-VIE-400G.value": is null`),
+    (
+      "2027-12-31",
+      "2027-12-32",
+      `"carriers.Alpenlicht.waiver.valid_until": must be a date, such as 2026-01-02`,
+    ),
+  )
+  source = example.replace(before, after).replace("\n", each("", "\n"))
+  expect refusal_of(source) == message
+}
+
 test "every name has to be listed" {
   expect example_with(`["MIL-VIE-400G"]`, `["MIL-VIE"]`).validate() fails :unknown_replacement(
     "MIL-VIE-100G",
