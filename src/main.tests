@@ -68,9 +68,18 @@ test "an amount that a float can't hold is printed to the cent" with scenarios {
 test "a mistake in the request exits with 1, and says where it is" with scenarios {
   with_tool(() => {
     expect run_command("", input: example.replace(": 75", ": 175"))
-      == refusal(1, `"links.*.exit_fee_percent, line 28": must be 0 to 100`)
+      == refusal(1, `"links.MIL-VIE-100G.exit_fee_percent": must be 0 to 100`)
     expect run_command("", input: example.replace(`["MIL-VIE-400G"]`, `["X"]`))
       == refusal(1, `link "MIL-VIE-100G" is replaced by the order "X", which isn't listed`)
+  })
+}
+
+test "a name can't add a line to a refusal, or control the terminal" with scenarios {
+  input = example.replace(": 75", ": 175").replace("MIL-VIE-100G", `MIL\n\u001b[2J`)
+  with_tool(() => {
+    printed = run_command("", input: input).stderr
+    expect printed.contains("links.MIL") and printed.lines().size == 1
+    expect not printed.bytes.has(0x1b)
   })
 }
 

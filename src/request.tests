@@ -60,6 +60,11 @@ test "a mistake in the JSON names its link, order or carrier, even on one line" 
   expect refusal_of(source) == message
 }
 
+test "a refusal spells out a name that the JSON wrote with an escape" {
+  expect refusal_of(example.replace(": 75", ": 175").replace("MIL-VIE-100G", `Z\u00fcrich`))
+    == `"links.Zürich.exit_fee_percent": must be 0 to 100`
+}
+
 test "every name has to be listed" {
   expect example_with(`["MIL-VIE-400G"]`, `["MIL-VIE"]`).validate() fails :unknown_replacement(
     "MIL-VIE-100G",
