@@ -65,6 +65,28 @@ test "a refusal spells out a name that the JSON wrote with an escape" {
     == `"links.Zürich.exit_fee_percent": must be 0 to 100`
 }
 
+test "no field that's required can be left out" {
+  path = each(
+    "today",
+    "overlap_days",
+    "carriers",
+    "links",
+    "orders",
+    "carriers.Alpenlicht.waiver.min_value_percent",
+    "links.GVA-MIL-10G.carrier",
+    "links.GVA-MIL-10G.monthly_charge",
+    "links.GVA-MIL-10G.term_end",
+    "links.GVA-MIL-10G.notice_days",
+    "links.GVA-MIL-10G.replaced_by",
+    "orders.GVA-MIL-400G.carrier",
+    "orders.GVA-MIL-400G.value",
+    "orders.GVA-MIL-400G.live_on",
+  )
+  var tree = json.parse(example).tree()
+  expect tree.remove_at(path.split('.').list()) is not none
+  expect refusal_of(tree.json()) == "\"{path}\": is needed"
+}
+
 test "every name has to be listed" {
   expect example_with(`["MIL-VIE-400G"]`, `["MIL-VIE"]`).validate() fails :unknown_replacement(
     "MIL-VIE-100G",
