@@ -65,8 +65,9 @@ charged by the day, and a fee is rounded to the nearest cent, with a half going 
 is the part of that rent that's paid while a replacement, or the excusing order, is live too. The new
 orders' own charges are the same in every plan, and are left out.
 
-On one core, 300 links and 300 orders with one carrier took 0.04 s, and 2,000 of each took up to 15 s.
-10,000 of each across 20 carriers took 26 s and 800 MB.
+On one core, 300 links and 300 orders with one carrier took 0.04 s, and 2,000 of each took up to 15
+s. 10,000 of each across 20 carriers took 26 s and 800 MB. Memory is 8 bytes for each pair of a link
+and an order, even from different carriers, so 20,000 of each take 3 GB.
 
 ## What's proved, checked and tested
 
@@ -86,7 +87,8 @@ On one core, 300 links and 300 orders with one carrier took 0.04 s, and 2,000 of
 - Each order excuses at most one link.
 - A fee is waived only for an order of enough value, from the same carrier, within the permitted
   dates, and only if that saves at least a cent. Otherwise the contract's fee is charged.
-- The plan never costs more than using no waivers, and its fees are never higher either.
+- The plan never costs more than using no waivers. Its fees are never higher than if each link ended
+  as soon as it may, with no waivers.
 - No plan that keeps the rules is cheaper, whatever its dates and its pairing.
 - Ending any one link sooner would break a rule or cost more, whether it paid its fee, kept its
   order or took an unused one.
@@ -98,10 +100,12 @@ On one core, 300 links and 300 orders with one carrier took 0.04 s, and 2,000 of
 **Proved of rent:** a whole calendar month costs exactly the monthly charge, any run of days in a
 month is less than a cent from its exact share, and splitting a period gains and loses no cent.
 
-**Where the proofs stop.** They start at a `Request`, and end at a `Plan` or a `Problem`. They assume
-that memory doesn't run out, and that Stet's own library keeps its claims, some of which it doesn't
-prove. They don't say how long planning takes, which of several mistakes is reported, or which of
-several links gets an order when the cost is the same.
+**Where the proofs stop.** They start at a `Request`, and end at a `Plan` or a `Problem`. They
+assume that memory doesn't run out, and that Stet's own library keeps its claims. Stet doesn't prove
+all of those for `sorted_by`. They don't say how long planning takes, which of several mistakes is
+reported, or which of several equally cheap plans is chosen. Such plans can differ in their pairing,
+dates, fees and double-running, and listing the links or orders in another order can change which
+one you get.
 
 **Checked on every call,** as well as proved: that the pairing is the best one.
 
