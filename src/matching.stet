@@ -47,8 +47,7 @@ pub fn best_pairing(gains: [List<Gain>], column_count: Size) -> List<Int?> {
     }
   }
 
-  market = solve(gains, column_count)
-  if not is_certified(gains, column_count, market) { panic("the pairing failed its check") }
+  market = checked_market(gains, column_count)
   prove every other: [Int?] {
     if is_pairing(other, gains.size, column_count) {
       total_gain(gains, other) <= market.profits.sum() + market.prices.sum()
@@ -60,9 +59,74 @@ pub fn best_pairing(gains: [List<Gain>], column_count: Size) -> List<Int?> {
   market.column_of
 }
 
+// Of the pairings with the greatest total gain, returns one in which the fewest rows borrow. A row
+// borrows if it takes a column that isn't in its set of `own_columns`.
+//
+// It searches twice. One search could weigh gains and borrowing together, but only in 128 bits,
+// which is slower. The second search reuses the table, so that it needs no more memory.
+pub fn best_pairing_that_borrows_least(
+  take gains: List<List<Gain>>,
+  column_count: Size,
+  own_columns: [Set<Int>],
+) -> List<Int?> {
+  require own_columns.size == gains.size, every row in gains { row.size == column_count }
+
+  market = checked_market(gains, column_count)
+  scores = market.score_ties(gains, own_columns)
+  rival = best_pairing(scores, column_count)
+
+  // The second search only replaces the first one's pairing to borrow less.
+  if count_borrowers(own_columns, rival) < count_borrowers(own_columns, market.column_of) {
+    rival
+  } else {
+    market.column_of
+  }
+}
+
+// This is more than a table has rows, so it outweighs all of their borrowing.
+const stake_score = 1 << 57
+
+// A row with a profit has a stake, and so has a column with a price.
+fn stake(amount: Int) -> Int { Int(amount > 0) }
+
+// Turns the gains into scores. A pairing gains as much as the market's if each pair gains just its
+// row's profit plus its column's price, and no row or column with a stake is left out. So only such
+// a pair has a score, which counts its stakes, and is one less if it borrows.
+fn Market.score_ties(
+  self,
+  take gains: List<List<Gain>>,
+  own_columns: [Set<Int>],
+) -> List<List<Gain>> {
+  var scores = gains
+  for row, profit in @profits {
+    scores[row] = List.filled_by(@prices.size, column => {
+      (gain, price) = (scores[row][column], @prices[column])
+      if gain == 0 or gain - profit != price { return 0 }
+      stake_score * (stake(profit) + stake(price)) - Int(not own_columns[row].has(column))
+    })
+  }
+
+  scores
+}
+
+fn count_borrowers(own_columns: [Set<Int>], pairing: [Int?]) -> Int {
+  var count = 0
+  for row, choice in pairing {
+    if choice is some(column) and not own_columns[row].has(column) { count += 1 }
+  }
+
+  count
+}
+
 // A pairing, with the evidence for it. Each column has a price, and each row's profit is the most
 // that it could gain after paying for a column.
 data Market { column_of: List<Int?>, row_of: List<Int?>, profits: List<Int>, prices: List<Int> }
+
+fn checked_market(gains: [List<Gain>], column_count: Size) -> Market {
+  market = solve(gains, column_count)
+  if not is_certified(gains, column_count, market) { panic("the pairing failed its check") }
+  market
+}
 
 fn solve(gains: [List<Gain>], column_count: Size) -> Market {
   proved require every row in gains { row.size == column_count }
