@@ -27,7 +27,8 @@ pub type Plan = plans.Plan
 pub type Exit = plans.Exit
 pub type Totals = plans.Totals
 
-// Plans how to retire every link in the request, for the least rent and exit fees together.
+// Plans how to retire every link in the request, for the least rent and exit fees together, and
+// then for the fewest waivers that borrow another route's order.
 pub fn plan(request: Request) -> Plan fails Problem {
   // So the planner's claims hold of what callers get.
   claim same as planner.plan

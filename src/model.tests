@@ -3,7 +3,7 @@
 import random { Rng }
 import time { Date }
 import ./billing { Money }
-import ./plan { Exit }
+import ./plan { Exit, Plan }
 import ./planner
 import ./request { Carrier, Link, Order, Request, Waiver }
 import ./samples { date }
@@ -71,16 +71,22 @@ fn choices_for(request: Request, name: Str) -> List<Exit> {
   })
 }
 
-fn least_cost(choices: [List<Exit>], free_orders: [Text]) -> Money {
-  first = choices.first() else return 0
-  costs = first
+fn borrows(request: Request, exit: Exit) -> Bool {
+  exit.excused_by is some(order) and not request.links[exit.link].replaced_by.has(order)
+}
+
+// The least cost, and the fewest borrowed waivers of any plan with that cost.
+fn best_outcome(request: Request, choices: [List<Exit>], free_orders: [Text]) -> (Money, Int) {
+  first = choices.first() else return (0, 0)
+  outcomes = first
     .filter(exit => exit.excused_by is none or free_orders.any(order => exit.excused_by == order))
-    .map(
-      exit => exit.rent
-        + exit.exit_fee
-        + least_cost(choices[1..], free_orders.filter(order => exit.excused_by != order))
-    )
-  costs.min() else panic("a link can always pay its fee")
+    .map(exit => {
+      still_free = free_orders.filter(order => exit.excused_by != order)
+      (cost, borrowed) = best_outcome(request, choices[1..], still_free)
+      (exit.rent + exit.exit_fee + cost, Int(borrows(request, exit)) + borrowed)
+    })
+
+  outcomes.min() else panic("a link can always pay its fee")
 }
 
 // The link could have had `other` for no more, and would have ended sooner or needed no waiver.
@@ -140,27 +146,69 @@ fn random_request(edit rng: Rng, scale: Int) -> Request {
   Request { today: days[rng.below(10)], overlap_days: rng.below(10), carriers, links, orders }
 }
 
+// The links differ in little but their routes, and the orders go live in two waves. So many plans
+// cost the same.
+fn request_with_ties(edit rng: Rng, scale: Int) -> Request {
+  var request = random_request(edit rng, scale)
+  for _, edit order in request.orders {
+    order = Order {
+      carrier: "A",
+      value: Money.units(scale * (1 + rng.below(3))),
+      live_on: days[15 + 10 * rng.below(2)],
+    }
+  }
+
+  for _, edit link in request.links {
+    link = Link {
+      carrier: "A",
+      monthly_charge: Money.units(scale / (1 + rng.below(2))),
+      term_end: days[days.size - 1],
+      notice_days: 0,
+      replaced_by: link.replaced_by,
+    }
+  }
+
+  request
+}
+
+fn plan_as_modeled(request: Request) -> Plan {
+  chosen = planner.plan(request)
+  choices = request.links.keys().map(name => choices_for(request, name))
+
+  expect chosen.exits.size == choices.size
+  for at, exit in chosen.exits {
+    expect choices[at].has(exit)
+    expect not choices[at].any(other => is_preferred(other, exit, chosen.exits))
+  }
+
+  borrowed = chosen.exits.count(exit => borrows(request, exit))
+  expect (chosen.totals.cost, borrowed) == best_outcome(request, choices, request.orders.keys())
+  expect chosen.without_waivers.cost == best_outcome(request, choices, []).0
+  expect chosen.totals.exit_fees <= chosen.without_waivers.exit_fees
+  chosen
+}
+
 test "the plan is the model's cheapest, and has the model's dates and amounts" {
   // With charges of a few cents, rounding and ties decide the plan.
   scale = each(10, 50, 1_000_000)
   var rng = random.new(scale), plans_that_save = 0
   for _ in 0..200 {
-    request = random_request(edit rng, scale)
-    chosen = planner.plan(request)
-    choices = request.links.keys().map(name => choices_for(request, name))
-
-    expect chosen.exits.size == choices.size
-    for at, exit in chosen.exits {
-      expect choices[at].has(exit)
-      expect not choices[at].any(other => is_preferred(other, exit, chosen.exits))
-    }
-
-    expect chosen.totals.cost == least_cost(choices, request.orders.keys())
-    expect chosen.without_waivers.cost == least_cost(choices, [])
-    expect chosen.totals.exit_fees <= chosen.without_waivers.exit_fees
-    if chosen.saving > 0 { plans_that_save += 1 }
+    if plan_as_modeled(random_request(edit rng, scale)).saving > 0 { plans_that_save += 1 }
   }
 
   // The requests would show little if waivers seldom applied.
   expect plans_that_save >= 50
+}
+
+test "where many plans cost the same, the plan borrows as few waivers as the model's" {
+  scale = each(2, 10, 1_000_000)
+  var rng = random.new(scale), mixed_plans = 0
+  for _ in 0..150 {
+    request = request_with_ties(edit rng, scale)
+    waived = plan_as_modeled(request).exits.filter(exit => exit.excused_by is not none)
+    if 0 < waived.count(exit => borrows(request, exit)) < waived.size { mixed_plans += 1 }
+  }
+
+  // The requests would show little if plans seldom had both own and borrowed waivers.
+  expect mixed_plans >= 20
 }

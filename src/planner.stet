@@ -13,7 +13,8 @@ import ./rules {
 import ./ties
 import ./waivers
 
-// Plans how to retire every link in the request, for the least rent and exit fees together.
+// Plans how to retire every link in the request, for the least rent and exit fees together, and
+// then for the fewest waivers that borrow another route's order.
 pub fn plan(request: Request) -> Plan fails Problem {
   // Every sound request gets a plan, and any other is refused for a mistake that it really has.
   claim never panics
@@ -70,8 +71,10 @@ pub fn plan(request: Request) -> Plan fails Problem {
 
   request.validate()
   unexcused = unexcused_exits(request)
-  savings = savings_table(request, unexcused)
-  pairing = matching.best_pairing(savings, request.orders.size)
+  gains = savings_table(request, unexcused)
+  spec savings = gains
+  own_columns = request.links.values().map(link => columns_of_replacements(request, link))
+  pairing = matching.best_pairing_that_borrows_least(gains, request.orders.size, own_columns)
   var chosen = paired_exits(request, unexcused, pairing)
   spec paired = chosen
   ties.end_sooner(request, edit chosen)
@@ -150,6 +153,15 @@ fn saving(request: Request, link: Link, unexcused: Exit, order: Order) -> Gain {
   earliest = unexcused.last_day.day_number()
   last_day = waivers.first_excused_end(request, link, order, earliest) else return 0
   max((unexcused.cost() - exits.rent_through(request, link, last_day)).units, 0)
+}
+
+// The columns that the link's own orders have in the table of savings.
+fn columns_of_replacements(request: Request, link: Link) -> Set<Int> {
+  proved require rules.names_are_listed(request, link)
+
+  Set.of(link.replaced_by.map(name => {
+    request.orders.position(name) else panic("every replacement is listed")
+  }))
 }
 
 fn paired_exits(request: Request, unexcused: [Exit], pairing: [Int?]) -> List<Exit> {
