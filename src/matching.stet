@@ -3,7 +3,7 @@
 // The search is the Hungarian method. It also finds evidence that its answer is the best, which a
 // small check reads, and it's proved always to pass. graph.min_cost_assignment gives no such
 // evidence, and its 32-bit costs can't hold a large contract in cents.
-part proofs/matching
+part proofs/matching, proofs/borrowing
 
 // The search adds up three numbers that can each be as large as a gain.
 const max_gain = Int.max_value() / 3
@@ -27,6 +27,15 @@ pub spec fn gain_of(row: [Gain], choice: Int?) -> Int {
 
 pub spec fn total_gain(gains: [List<Gain>], pairing: [Int?]) -> Int {
   range_list(0, gains.size).sum(row => gain_of(gains[row], pairing[row]))
+}
+
+// A row borrows if it takes a column that isn't one of its own.
+pub spec fn borrows(own: Set<Int>, choice: Int?) -> Bool {
+  choice is some(column) and not own.has(column)
+}
+
+pub spec fn borrower_count(own_columns: [Set<Int>], pairing: [Int?]) -> Int {
+  range_list(0, pairing.size).sum(row => Int(borrows(own_columns[row], pairing[row])))
 }
 
 // Returns each row's column in a pairing with the greatest total gain. A pair whose gain is 0 is
@@ -59,8 +68,7 @@ pub fn best_pairing(gains: [List<Gain>], column_count: Size) -> List<Int?> {
   market.column_of
 }
 
-// Of the pairings with the greatest total gain, returns one in which the fewest rows borrow. A row
-// borrows if it takes a column that isn't in its set of `own_columns`.
+// Of the pairings with the greatest total gain, returns one in which the fewest rows borrow.
 //
 // It searches twice. One search could weigh gains and borrowing together, but only in 128 bits,
 // which is slower. The second search reuses the table, so that it needs no more memory.
@@ -71,9 +79,31 @@ pub fn best_pairing_that_borrows_least(
 ) -> List<Int?> {
   require own_columns.size == gains.size, every row in gains { row.size == column_count }
 
+  claim never panics
+  claim terminates
+  claim is_pairing(result, own_columns.size, column_count)
+  claim every row, choice in result {
+    if choice is some(column) { (old gains)[row][column] > 0 }
+  }
+
+  claim every other: [Int?] {
+    if is_pairing(other, own_columns.size, column_count) {
+      total_gain(old gains, other) <= total_gain(old gains, result)
+    }
+  }
+
+  claim every other: [Int?] {
+    if is_pairing(other, own_columns.size, column_count)
+        and total_gain(old gains, other) == total_gain(old gains, result) {
+      borrower_count(own_columns, result) <= borrower_count(own_columns, other)
+    }
+  }
+
+  spec original = gains
   market = checked_market(gains, column_count)
   scores = market.score_ties(gains, own_columns)
   rival = best_pairing(scores, column_count)
+  proof top_score_settles_the_tie(market, original, own_columns, scores, rival)
 
   // The second search only replaces the first one's pairing to borrow less.
   if count_borrowers(own_columns, rival) < count_borrowers(own_columns, market.column_of) {
@@ -97,8 +127,18 @@ fn Market.score_ties(
   take gains: List<List<Gain>>,
   own_columns: [Set<Int>],
 ) -> List<List<Gain>> {
+  proved require @has_shape_of(gains), own_columns.size == gains.size
+  proved require every profit in @profits { profit >= 0 }
+
+  claim @is_score_table(old gains, own_columns, result)
+
+  spec original = gains
   var scores = gains
   for row, profit in @profits {
+    invariant @has_shape_of(scores)
+    invariant every done in 0..row { @is_score_row(original, own_columns, scores, done) }
+    invariant every later in row..scores.size { scores[later] == original[later] }
+
     scores[row] = List.filled_by(@prices.size, column => {
       (gain, price) = (scores[row][column], @prices[column])
       if gain == 0 or gain - profit != price { return 0 }
@@ -110,6 +150,10 @@ fn Market.score_ties(
 }
 
 fn count_borrowers(own_columns: [Set<Int>], pairing: [Int?]) -> Int {
+  proved require own_columns.size == pairing.size
+
+  claim result == borrower_count(own_columns, pairing)
+
   var count = 0
   for row, choice in pairing {
     if choice is some(column) and not own_columns[row].has(column) { count += 1 }
@@ -123,6 +167,10 @@ fn count_borrowers(own_columns: [Set<Int>], pairing: [Int?]) -> Int {
 data Market { column_of: List<Int?>, row_of: List<Int?>, profits: List<Int>, prices: List<Int> }
 
 fn checked_market(gains: [List<Gain>], column_count: Size) -> Market {
+  proved require every row in gains { row.size == column_count }
+
+  claim result.prices.size == column_count and result.is_evidence_for(gains)
+
   market = solve(gains, column_count)
   if not is_certified(gains, column_count, market) { panic("the pairing failed its check") }
   market
