@@ -8,7 +8,8 @@ import ./matching { Gain }
 import ./plan { Exit, Plan, Totals }
 import ./request { Link, Order, Problem, Request }
 import ./rules {
-  cost_cents, ends_earliest, is_valid_exit, is_valid_plan, rent_to, total_cents, uses_no_waivers,
+  borrowed_count, cost_cents, ends_earliest, is_valid_exit, is_valid_plan, rent_to, total_cents,
+  uses_no_waivers,
 }
 import ./ties
 import ./waivers
@@ -47,6 +48,15 @@ pub fn plan(request: Request) -> Plan fails Problem {
     }
   }
 
+  // No plan that costs the same has fewer borrowed waivers.
+  claim if succeeds {
+    every other: [Exit] {
+      if is_valid_plan(request, other) and total_cents(other) == result.totals.cost.units {
+        borrowed_count(request, result.exits) <= borrowed_count(request, other)
+      }
+    }
+  }
+
   // Each link ends on the earliest day that gives its least cost.
   claim if succeeds { rules.ending_sooner_costs_more(request, result.exits) }
 
@@ -73,7 +83,7 @@ pub fn plan(request: Request) -> Plan fails Problem {
   unexcused = unexcused_exits(request)
   gains = savings_table(request, unexcused)
   spec savings = gains
-  own_columns = request.links.values().map(link => columns_of_replacements(request, link))
+  own_columns = own_columns_table(request)
   pairing = matching.best_pairing_that_borrows_least(gains, request.orders.size, own_columns)
   var chosen = paired_exits(request, unexcused, pairing)
   spec paired = chosen
@@ -86,6 +96,18 @@ pub fn plan(request: Request) -> Plan fails Problem {
     if is_valid_plan(request, other) { total_cents(chosen) <= total_cents(other) }
   } by {
     plan_saves_at_most_its_gain(request, unexcused, savings, other)
+  }
+
+  proof plan_saves_at_most_its_gain(request, unexcused, savings, chosen)
+  proof ending_sooner_borrows_no_more(request, unexcused, pairing, paired, chosen)
+  proof borrowers_are_borrowed_waivers(request, own_columns, pairing, paired)
+  prove every other: [Exit] {
+    if is_valid_plan(request, other) and total_cents(other) == total_cents(chosen) {
+      borrowed_count(request, chosen) <= borrowed_count(request, other)
+    }
+  } by {
+    plan_saves_at_most_its_gain(request, unexcused, savings, other)
+    borrowers_are_borrowed_waivers(request, own_columns, pairing_of(request, other), other)
   }
 
   prove every other: [Exit] {
@@ -155,9 +177,19 @@ fn saving(request: Request, link: Link, unexcused: Exit, order: Order) -> Gain {
   max((unexcused.cost() - exits.rent_through(request, link, last_day)).units, 0)
 }
 
-// The columns that the link's own orders have in the table of savings.
+// Has the columns of each link's own orders.
+fn own_columns_table(request: Request) -> List<Set<Int>> {
+  proved require rules.is_well_formed(request)
+
+  claim is_own_columns_table(request, result)
+
+  request.links.values().map(link => columns_of_replacements(request, link))
+}
+
 fn columns_of_replacements(request: Request, link: Link) -> Set<Int> {
   proved require rules.names_are_listed(request, link)
+
+  claim are_own_columns(request, link, result)
 
   Set.of(link.replaced_by.map(name => {
     request.orders.position(name) else panic("every replacement is listed")
@@ -176,6 +208,7 @@ fn paired_exits(request: Request, unexcused: [Exit], pairing: [Int?]) -> List<Ex
 
   claim is_valid_plan(request, result)
   claim follows_pairing(request, unexcused, pairing, result)
+  claim has_pairing(request, result, pairing)
   claim only_waivers_wait(unexcused, result)
 
   links = request.links.entry_list()

@@ -133,6 +133,16 @@ pub spec fn cost_cents(exit: Exit) -> Int { exit.rent.units + exit.exit_fee.unit
 
 pub spec fn total_cents(exits: [Exit]) -> Int { exits.sum(exit => cost_cents(exit)) }
 
+// The link's fee is waived for an order that doesn't take over its traffic.
+pub spec fn is_borrowed(link: Link, exit: Exit) -> Bool {
+  exit.excused_by is some(name) and not link.replaced_by.has(name)
+}
+
+pub spec fn borrowed_count(request: Request, exits: [Exit]) -> Int {
+  range_list(0, request.links.size)
+    .sum(at => Int(is_borrowed(request.links.entry_list()[at].value, exits[at])))
+}
+
 // The exit costs at least a cent less than paying the fee would, on any day.
 pub spec fn beats_paying_the_fee(request: Request, link: Link, exit: Exit) -> Bool {
   every other: Exit {

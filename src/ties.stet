@@ -1,7 +1,8 @@
 // Ends each link on the earliest day that gives its cost.
 //
 // The pairing only compares savings. If a link costs less than a cent a day, some of its days are
-// free, so two orders can save the same on it and yet end it on different days.
+// free, so two orders can save the same on it and yet end it on different days. No order ends it
+// sooner than one of its own does for the same cost, so this never adds a borrowed waiver.
 import time { DayNumber, epoch_day }
 import ./billing { calendar_start }
 import ./exits
@@ -120,6 +121,8 @@ spec fn is_no_worse(exit: Exit, before: Exit) -> Bool {
     and exit.rent <= before.rent
     and exit.exit_fee == before.exit_fee
     and (exit.excused_by is none) == (before.excused_by is none)
+    and (exit.excused_by == before.excused_by
+      or epoch_day(exit.last_day) < epoch_day(before.last_day))
 }
 
 pub spec fn are_no_worse(chosen: [Exit], before: [Exit]) -> Bool {

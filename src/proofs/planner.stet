@@ -1,6 +1,8 @@
 // Why no plan is cheaper than the planner's. Every plan is measured against the baseline, which has
 // no waivers. Any plan saves at most the gain of its pairing in the table of savings. The planner's
 // saves all of its pairing's gain, and that gain is the greatest.
+//
+// So a plan that costs the same has a pairing with the same gain, which has no fewer borrowers.
 part of planner
 
 spec fn is_baseline(request: Request, unexcused: [Exit]) -> Bool {
@@ -52,7 +54,19 @@ spec fn is_savings_table(request: Request, unexcused: [Exit], savings: [List<Gai
     }
 }
 
-// No day is cheaper with this order than `exit` is.
+spec fn are_own_columns(request: Request, link: Link, columns: Set<Int>) -> Bool {
+  every column, order in request.orders.entry_list() {
+    columns.has(column) == link.replaced_by.has(order.key)
+  }
+}
+
+spec fn is_own_columns_table(request: Request, own_columns: [Set<Int>]) -> Bool {
+  own_columns.size == request.links.size and every at, link in request.links.entry_list() {
+    are_own_columns(request, link.value, own_columns[at])
+  }
+}
+
+// No day is cheaper or sooner with this order than `exit` is.
 spec fn makes_the_most_of(
   request: Request,
   link: Link,
@@ -62,7 +76,7 @@ spec fn makes_the_most_of(
 ) -> Bool {
   exit.exit_fee == 0 and every day: DayNumber {
     if can_wait_for(request, link, unexcused, order, day) {
-      cost_cents(exit) <= rent_to(request, link, day)
+      cost_cents(exit) <= rent_to(request, link, day) and epoch_day(exit.last_day) <= day
     }
   }
 }
@@ -84,6 +98,18 @@ spec fn follows_pairing(
       )
     } else {
       chosen[at] == unexcused[at]
+    }
+  }
+}
+
+// Each link is excused by the order in its column.
+spec fn has_pairing(request: Request, all: [Exit], pairing: [Int?]) -> Bool {
+  pairing.size == all.size and every at, exit in all {
+    if pairing[at] is some(column) {
+      0 <= column < request.orders.size
+        and exit.excused_by == request.orders.entry_list()[column].key
+    } else {
+      exit.excused_by is none
     }
   }
 }
@@ -186,6 +212,7 @@ proof fn plan_saves_at_most_its_gain(
   require is_valid_plan(request, other)
 
   claim matching.is_pairing(pairing_of(request, other), savings.size, request.orders.size)
+  claim has_pairing(request, other, pairing_of(request, other))
   claim total_cents(unexcused) - total_cents(other)
     <= matching.total_gain(savings, pairing_of(request, other))
 
@@ -252,6 +279,92 @@ proof fn totals_are_no_worse(chosen: [Exit], paired: [Exit]) {
 
   claim total_cents(chosen) <= total_cents(paired)
   claim chosen.sum(exit => exit.exit_fee.units) <= paired.sum(exit => exit.exit_fee.units)
+}
+
+proof fn borrowers_are_borrowed_waivers(
+  request: Request,
+  own_columns: [Set<Int>],
+  pairing: [Int?],
+  all: [Exit],
+) {
+  require all.size == request.links.size,
+    is_own_columns_table(request, own_columns),
+    has_pairing(request, all, pairing)
+
+  claim matching.borrower_count(own_columns, pairing) == borrowed_count(request, all)
+
+  sum_same(
+    range_list(0, all.size),
+    at => Int(matching.borrows(own_columns[at], pairing[at])),
+    at => Int(rules.is_borrowed(request.links.entry_list()[at].value, all[at])),
+  )
+}
+
+// A link waits for its own orders whichever one excuses it, and free days don't shrink its
+// commitment. So if any order excuses it sooner for the same rent, its own does too.
+proof fn own_order_is_as_soon(
+  request: Request,
+  link: Link,
+  order: Order,
+  exit: Exit,
+  sooner: Exit,
+) {
+  require is_valid_exit(request, link, exit), is_valid_exit(request, link, sooner)
+  require exit.excused_by is some(name)
+    and link.replaced_by.has(name)
+    and request.orders.get(name) == order
+  require sooner.excused_by is not none, sooner.rent == exit.rent
+  require epoch_day(sooner.last_day) < epoch_day(exit.last_day)
+
+  claim rules.excuses(request, link, order, epoch_day(sooner.last_day))
+
+  first = epoch_day(sooner.last_day)
+  later = epoch_day(exit.last_day)
+  term_end = epoch_day(link.term_end)
+  time.epoch_day_round_trip(sooner.last_day)
+  time.epoch_day_round_trip(exit.last_day)
+  time.epoch_day_round_trip(link.term_end)
+  billing.rent_only_accrues(link.monthly_charge, first, term_end)
+  billing.rent_only_accrues(link.monthly_charge, term_end, later)
+  prove rules.remaining_cents(link, first) == rules.remaining_cents(link, later)
+}
+
+proof fn ending_sooner_borrows_no_more(
+  request: Request,
+  unexcused: [Exit],
+  pairing: [Int?],
+  paired: [Exit],
+  chosen: [Exit],
+) {
+  require is_baseline(request, unexcused),
+    is_valid_plan(request, paired),
+    is_valid_plan(request, chosen)
+  require has_pairing(request, paired, pairing),
+    follows_pairing(request, unexcused, pairing, paired)
+  require ties.are_no_worse(chosen, paired), total_cents(chosen) == total_cents(paired)
+
+  claim borrowed_count(request, chosen) <= borrowed_count(request, paired)
+
+  links = request.links.entry_list()
+  cuts = range_list(0, links.size).map(at => cost_cents(paired[at]) - cost_cents(chosen[at]))
+  prove cuts.sum() == total_cents(paired) - total_cents(chosen)
+  matching.zero_only_if_all_are(cuts)
+  prove every at, link in links {
+    if rules.is_borrowed(link.value, chosen[at]) { rules.is_borrowed(link.value, paired[at]) }
+  } by {
+    prove cuts[at] == 0
+    if pairing[at] is some(column) and not rules.is_borrowed(link.value, paired[at]) {
+      order = request.orders.entry_list()[column].value
+      time.epoch_day_round_trip(chosen[at].last_day)
+      own_order_is_as_soon(request, link.value, order, paired[at], chosen[at])
+    }
+  }
+
+  sum_le(
+    range_list(0, links.size),
+    at => Int(rules.is_borrowed(links[at].value, chosen[at])),
+    at => Int(rules.is_borrowed(links[at].value, paired[at])),
+  )
 }
 
 // A sooner exit that pays the fee is dearer. One that's excused can't be cheaper, as the plan is
