@@ -132,13 +132,8 @@ fn Market.score_ties(
 
   claim @is_score_table(old gains, own_columns, result)
 
-  spec original = gains
   var scores = gains
   for row, profit in @profits {
-    invariant @has_shape_of(scores)
-    invariant every done in 0..row { @is_score_row(original, own_columns, scores, done) }
-    invariant every later in row..scores.size { scores[later] == original[later] }
-
     scores[row] = List.filled_by(@prices.size, column => {
       (gain, price) = (scores[row][column], @prices[column])
       if gain == 0 or gain - profit != price { return 0 }

@@ -1,7 +1,8 @@
 // Why the second search finds a best pairing with the fewest borrowers.
 //
-// A pairing gains the most just if it's tight. A tight pairing meets every stake, so it has the
-// full score, less one for each borrower. One that leaves out a stake loses more than all of those.
+// A pairing gains the most if, and only if, it's tight. A tight pairing meets every stake, so it
+// has the full score, less one for each borrower. One that leaves out a stake loses more than all
+// of those.
 part of matching
 
 spec fn Market.has_shape_of(self, gains: [List<Gain>]) -> Bool {
@@ -82,10 +83,6 @@ proof fn best_is_tight(market: Market, gains: [List<Gain>], pairing: [Int?]) {
       - gain_of(gains[row], pairing[row])
   )
   prices_are_paid_once(market.prices, pairing, gains.size)
-  prove slack.sum()
-    == market.profits.sum()
-      + prices_paid(market.prices, pairing, gains.size)
-      - total_gain(gains, pairing)
   zero_only_if_all_are(slack)
 }
 
@@ -125,6 +122,7 @@ proof fn paid_in_full_together(prices: [Int], others: [Int], pairing: [Int?], co
   }
 }
 
+// A best pairing only loses a point for each borrower.
 proof fn best_has_full_score(
   market: Market,
   gains: [List<Gain>],
@@ -150,12 +148,10 @@ proof fn best_has_full_score(
     row => stake_score * met[row],
     row => gain_of(scores[row], pairing[row]) + Int(borrows(own_columns[row], pairing[row])),
   )
-  prove rows.sum(
-    row => gain_of(scores[row], pairing[row]) + Int(borrows(own_columns[row], pairing[row]))
-  ) == total_gain(scores, pairing) + borrower_count(own_columns, pairing)
   prove rows.sum(row => met[row]) == met.sum()
 }
 
+// A pairing that's less than a stake from the full score is tight.
 proof fn high_score_is_best(
   market: Market,
   gains: [List<Gain>],
@@ -225,9 +221,11 @@ proof fn top_score_settles_the_tie(
       borrower_count(own_columns, rival) <= borrower_count(own_columns, other)
     }
   } by {
+    // Both score in full but for their borrowers, and the rival's score is no lower.
     best_has_full_score(market, gains, own_columns, scores, other)
   }
 
+  // The first search's pairing loses less than a stake by borrowing, so the rival leaves none out.
   best_has_full_score(market, gains, own_columns, scores, market.column_of)
   prove borrower_count(own_columns, market.column_of) <= gains.size
   high_score_is_best(market, gains, own_columns, scores, rival)

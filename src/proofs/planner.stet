@@ -292,12 +292,6 @@ proof fn borrowers_are_borrowed_waivers(
     has_pairing(request, all, pairing)
 
   claim matching.borrower_count(own_columns, pairing) == borrowed_count(request, all)
-
-  sum_same(
-    range_list(0, all.size),
-    at => Int(matching.borrows(own_columns[at], pairing[at])),
-    at => Int(rules.is_borrowed(request.links.entry_list()[at].value, all[at])),
-  )
 }
 
 // A link waits for its own orders whichever one excuses it, and free days don't shrink its
@@ -322,8 +316,6 @@ proof fn own_order_is_as_soon(
   later = epoch_day(exit.last_day)
   term_end = epoch_day(link.term_end)
   time.epoch_day_round_trip(sooner.last_day)
-  time.epoch_day_round_trip(exit.last_day)
-  time.epoch_day_round_trip(link.term_end)
   billing.rent_only_accrues(link.monthly_charge, first, term_end)
   billing.rent_only_accrues(link.monthly_charge, term_end, later)
   prove rules.remaining_cents(link, first) == rules.remaining_cents(link, later)
@@ -352,19 +344,12 @@ proof fn ending_sooner_borrows_no_more(
   prove every at, link in links {
     if rules.is_borrowed(link.value, chosen[at]) { rules.is_borrowed(link.value, paired[at]) }
   } by {
-    prove cuts[at] == 0
     if pairing[at] is some(column) and not rules.is_borrowed(link.value, paired[at]) {
       order = request.orders.entry_list()[column].value
       time.epoch_day_round_trip(chosen[at].last_day)
       own_order_is_as_soon(request, link.value, order, paired[at], chosen[at])
     }
   }
-
-  sum_le(
-    range_list(0, links.size),
-    at => Int(rules.is_borrowed(links[at].value, chosen[at])),
-    at => Int(rules.is_borrowed(links[at].value, paired[at])),
-  )
 }
 
 // A sooner exit that pays the fee is dearer. One that's excused can't be cheaper, as the plan is
