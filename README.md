@@ -4,6 +4,11 @@ A library, with a small command, that cuts the exit fees on leased network links
 remaining commitments to new orders. It pairs retiring links with orders for the least rent and fees
 together, and returns notice dates, double-running costs and the penalties that remain.
 
+A waiver is *borrowed* if its order isn't in that link's `replaced_by`. Of all the cheapest plans,
+you get one with the fewest borrowed waivers, so waivers stay on their own routes where that costs no
+more. Among plans with the same cost and the same count, the order in which links and orders are
+listed may still decide, and such plans can differ in their pairing, dates, fees and double-running.
+
 ## The command
 
     stet build
@@ -60,6 +65,10 @@ decimal places. Fields in brackets are optional, and unknown ones are refused.
 | | [`needed_until`] | The link runs at least through this day. |
 | an order | `carrier`, `value`, `live_on` | Its value is all that it commits to the carrier. |
 
+**Every order that you list is taken to be new and unspent.** It can excuse a link however long ago
+it went live, unless the carrier's dates rule it out. That includes an order that's only listed
+because a link is replaced by it. So check that none has already been used for a waiver.
+
 Rent is counted from the day after `today` through a link's last day. Part of a calendar month is
 charged by the day, and a fee is rounded to the nearest cent, with a half going up. Double-running
 is the part of that rent that's paid while a replacement, or the excusing order, is live too. The new
@@ -90,6 +99,7 @@ and an order, even from different carriers, so 20,000 of each take 3 GB.
 - The plan never costs more than using no waivers. Its fees are never higher than if each link ended
   as soon as it may, with no waivers.
 - No plan that keeps the rules is cheaper, whatever its dates and its pairing.
+- No plan that keeps the rules and costs the same has fewer borrowed waivers.
 - Ending any one link sooner would break a rule or cost more, whether it paid its fee, kept its
   order or took an unused one.
 - A link's double-running cost is its rent for just those days on which a replacement, or the
@@ -103,12 +113,11 @@ month is less than a cent from its exact share, and splitting a period gains and
 **Where the proofs stop.** They start at a `Request`, and end at a `Plan` or a `Problem`. They
 assume that memory doesn't run out, and that Stet's own library keeps its claims. Stet doesn't prove
 all of those for `sorted_by`. They don't say how long planning takes, which of several mistakes is
-reported, or which of several equally cheap plans is chosen. Such plans can differ in their pairing,
-dates, fees and double-running, and listing the links or orders in another order can change which
-one you get.
+reported, or which plan is chosen of several with the same cost and as many borrowed waivers.
 
-**Checked on every call,** as well as proved: that the pairing is the best one.
+**Checked on every call,** as well as proved: that each of the two searches found its best pairing.
+The first is for the least cost, and the second for the fewest borrowed waivers at that cost.
 
 **Only tested:** reading a request from JSON, the report, the text of the JSON and of each refusal,
-the exit codes, and which days of a month get its odd cents. One test compares whole plans with a
+the exit codes, and which days of a month get its odd cents. Two tests compare whole plans with a
 slow model that tries every date and pairing.
