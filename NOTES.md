@@ -8,25 +8,38 @@ None.
 2. A fee is waived only for an order of enough value, from the same carrier, within the permitted
    dates.
 3. No link ends before its replacement's overlap is complete.
-4. The plan never costs more, in cents, than using no waivers.
+4. The plan never costs more, in cents, than using no waivers. The plan without waivers keeps the
+   given notices too, and charges every fee, even where a waiver is agreed.
 5. No other plan that keeps these rules is cheaper.
-6. Every carrier gets its full notice, and no notice date is in the past.
+6. Every carrier gets its full notice, and only a notice that's been given may be in the past.
 7. Every link is in the plan once, and the totals add up to the cent.
 8. No other plan that keeps these rules and costs the same has fewer borrowed waivers. A waiver is
    borrowed if its order isn't in that link's `replaced_by`.
+9. A notice that's been given never moves: the plan keeps both of its dates.
+10. A spent order excuses nothing. An order that's agreed for one link never excuses another, even
+    if it goes unused, and that link takes no other order.
+11. A link whose last day is before `today` takes no waiver but its agreed one.
+12. If a planner follows a plan, records each notice as it falls due along with that link's waiver,
+    and plans again later with nothing else changed, the cost is the old cost less the rent for the
+    days between, to the cent.
 
 ## Other rules
 - A waiver is used only if it saves at least a cent. There's no other least saving, and no longest
   wait: an order worth 150 can keep a link of 4,000 a month running for 34 more months, to save
   129.04.
 - A waiver is all or nothing, and orders are never pooled or split.
-- An order counts however long ago it went live, unless the carrier's dates rule it out. The day on
-  which it was signed plays no part.
+- An order counts however long ago it went live, unless it's spent or the carrier's dates rule it
+  out. The day on which it was signed plays no part.
+- An agreed order that goes unused adds no overlap or double-running, unless it's in `replaced_by`.
+- An agreed waiver that's used counts as borrowed if its order isn't in `replaced_by`.
+- A notice whose last day is too soon, for any reason, is refused with the one earliest day that
+  meets its `notice_days`, `needed_until` and every overlap. That day may be before `today`.
+- The report lists a given notice by the day on which it was given, among those still to give.
 - Cost comes before borrowing, so a plan that's one cent cheaper wins, however many more waivers it
   borrows. They're counted over the whole plan, and a link that pays its fee borrows nothing.
 - Any order in a link's `replaced_by` is its own, and an order can be the own order of several links.
-- A link ends on the earliest day that gives its least cost, and takes an unused order if that ends
-  it sooner for the same cost.
+- A link with no notice ends on the earliest day that gives its least cost, and takes an unused
+  order that it may take if that ends it sooner for the same cost.
 - Where pairings cost the same and borrow as many waivers, the same request, listed in the same
   order, always gets the same one.
 - A link that runs past its term goes on at the same charge with no fee, and still needs notice.
