@@ -23,6 +23,7 @@ fn rent_where(link: Link, is_counted: fn(Date) -> Bool) -> Money {
 fn is_waived(request: Request, link: Link, order: Order, last_day: Date, remaining: Money) -> Bool {
   waiver = request.carriers[link.carrier].waiver else return false
   order.carrier == link.carrier
+    and not order.spent
     and order.value * 100 >= remaining * waiver.min_value_percent
     and time.days_between(order.live_on, last_day) <= (waiver.window_days else days.size)
     and [order.live_on, last_day].all(
@@ -171,6 +172,19 @@ fn request_with_ties(edit rng: Rng, scale: Int) -> Request {
   request
 }
 
+// Some of the migration is already done.
+fn request_under_way(edit rng: Rng, scale: Int) -> Request {
+  var request = if rng.below(2) == 0 {
+    random_request(edit rng, scale)
+  } else {
+    request_with_ties(edit rng, scale)
+  }
+
+  for _, edit order in request.orders { order.spent = rng.below(6) == 0 }
+
+  request
+}
+
 fn plan_as_modeled(request: Request) -> Plan {
   chosen = planner.plan(request)
   choices = request.links.keys().map(name => choices_for(request, name))
@@ -211,4 +225,14 @@ test "where many plans cost the same, the plan borrows as few waivers as the mod
 
   // The requests would show little if plans seldom had both own and borrowed waivers.
   expect mixed_plans >= 20
+}
+
+test "part-way through a migration, the plan is still the model's" {
+  scale = each(2, 10, 1_000_000)
+  var rng = random.new(scale), plans_that_save = 0
+  for _ in 0..200 {
+    if plan_as_modeled(request_under_way(edit rng, scale)).saving > 0 { plans_that_save += 1 }
+  }
+
+  expect plans_that_save >= 40
 }

@@ -132,6 +132,11 @@ test "of two orders that save the same, a link takes the one that ends it sooner
   expect exit.last_day == date("2027-01-14") and exit.cost() == 0
 }
 
+test "a spent order isn't taken to end a link sooner" {
+  orders = [order_live_on("2027-01-20"), Order { ..order_live_on("2027-01-05"), spent: true }]
+  expect plan_with_waivers([penny_link], orders).excusing_orders() == ["N0"]
+}
+
 test "an order that one link gives up can end another sooner" {
   // Only the short link can use N2, which is small.
   short = Link { ..penny_link, term_end: date("2027-06-30") }

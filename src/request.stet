@@ -43,7 +43,13 @@ pub data Link {
 }
 
 // An order for a new link. Its value is all that it commits to the carrier.
-pub data Order { carrier: Text, value: OrderValue, live_on: Date }
+pub data Order {
+  carrier: Text,
+  value: OrderValue,
+  live_on: Date,
+  // It was used on a link that's no longer listed, so it excuses nothing.
+  spent: Bool = false,
+}
 
 // Carriers, links and orders are each listed by name.
 pub data Request {

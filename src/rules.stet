@@ -50,7 +50,8 @@ pub spec fn dates_are_permitted(waiver: Waiver, order: Order, last_day: Int) -> 
 
 // The order can take over the commitment of a link that ends on this day.
 pub spec fn excuses(request: Request, link: Link, order: Order, last_day: Int) -> Bool {
-  order.carrier == link.carrier
+  not order.spent
+    and order.carrier == link.carrier
     and request.carriers.get(link.carrier) is some(carrier)
     and carrier.waiver is some(waiver)
     and has_enough_value(waiver, link, order, last_day)

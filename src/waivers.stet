@@ -28,7 +28,7 @@ pub fn first_excused_end(
     }
   }
 
-  if order.carrier != link.carrier { return none }
+  if order.spent or order.carrier != link.carrier { return none }
   waiver = try request.carriers[link.carrier].waiver
   live_on = order.live_on.day_number()
 
