@@ -19,6 +19,7 @@ pub type Days = requests.Days
 pub type Request = requests.Request
 pub type Carrier = requests.Carrier
 pub type Waiver = requests.Waiver
+pub type Notice = requests.Notice
 pub type Link = requests.Link
 pub type Order = requests.Order
 pub type Problem = requests.Problem

@@ -12,13 +12,29 @@ pub fn overlap_end(request: Request, link: Link, order: Order) -> Int {
 
 // Returns the first day on which the link may end, or none if that's past the calendar's end.
 pub fn earliest_end(request: Request, link: Link) -> DayNumber? {
-  proved require rules.names_are_listed(request, link)
+  proved require rules.names_are_listed(request, link), rules.notice_is_sound(request, link)
 
   claim every day: DayNumber {
     rules.may_end(request, link, day) == (result is some(earliest) and earliest <= day)
   }
 
-  var earliest = request.today.day_number() + link.notice_days
+  if link.notice is some(notice) {
+    notice.last_day.day_number()
+  } else {
+    first_safe_end(request, link)
+  }
+}
+
+// Returns the first day that the notice period, `needed_until` and every overlap allow, whatever
+// last day a notice has named. This is none if it's past the calendar's end.
+pub fn first_safe_end(request: Request, link: Link) -> DayNumber? {
+  proved require rules.names_are_listed(request, link)
+
+  claim every day: DayNumber {
+    rules.is_safe_end(request, link, day) == (result is some(earliest) and earliest <= day)
+  }
+
+  var earliest = (link.notice?.given_on else request.today).day_number() + link.notice_days
   if link.needed_until is some(needed) { earliest = max(earliest, needed.day_number()) }
   for name in link.replaced_by {
     earliest = max(earliest, overlap_end(request, link, request.orders[name]))
@@ -132,7 +148,9 @@ pub fn exit_on(
 ) -> Exit {
   proved require rules.may_end(request, link, last_day)
   proved require if excused_by is some(order_name) {
-    request.orders.get(order_name) is some(order) and rules.excuses(request, link, order, last_day)
+    request.orders.get(order_name) is some(order)
+      and rules.may_take(request, link, order_name)
+      and rules.excuses(request, link, order, last_day)
   }
 
   claim rules.is_valid_exit(request, link, result)
@@ -143,7 +161,8 @@ pub fn exit_on(
 
   Exit {
     link: name,
-    notice_on: Date.from_day_number(last_day - link.notice_days),
+    notice_on: link.notice?.given_on else Date.from_day_number(last_day - link.notice_days),
+    notice_given: link.notice is not none,
     last_day: Date.from_day_number(last_day),
     excused_by,
     rent: rent_through(request, link, last_day),

@@ -5,7 +5,7 @@ import time { Date }
 import ./billing { Money }
 import ./plan { Exit, Plan }
 import ./planner
-import ./request { Carrier, Link, Order, Request, Waiver }
+import ./request { Carrier, Link, Notice, Order, Request, Waiver }
 import ./samples { date }
 
 // The model's days include a new year and a leap day. Every link can end within them.
@@ -34,8 +34,15 @@ fn is_waived(request: Request, link: Link, order: Order, last_day: Date, remaini
 // Returns none if the link can't end in this way.
 fn model_exit(request: Request, name: Str, last_day: Date, excused_by: Text?) -> Exit? {
   link = request.links[name]
-  notice_on = try last_day.plus_days(-link.notice_days)
-  if notice_on < request.today or last_day < (link.needed_until else last_day) { return none }
+  var notice_on = try last_day.plus_days(-link.notice_days)
+  if link.notice is some(notice) {
+    if last_day != notice.last_day or notice_on < notice.given_on { return none }
+    notice_on = notice.given_on
+  } else if notice_on < request.today {
+    return none
+  }
+
+  if last_day < (link.needed_until else last_day) { return none }
 
   replacements = request.orders.filter_map(
     (key, order) => if link.replaced_by.has(key) or excused_by == key { order } else { none }
@@ -49,6 +56,7 @@ fn model_exit(request: Request, name: Str, last_day: Date, excused_by: Text?) ->
   remaining = rent_where(link, day => last_day < day <= link.term_end)
   var exit_fee = (remaining * link.exit_fee_percent).div(100, :half_up)
   if excused_by is some(order) {
+    if last_day < request.today { return none }
     if not is_waived(request, link, request.orders[order], last_day, remaining) { return none }
     exit_fee = 0
   }
@@ -58,7 +66,16 @@ fn model_exit(request: Request, name: Str, last_day: Date, excused_by: Text?) ->
     link,
     day => request.today < day <= last_day and replacements.any(order => order.live_on <= day),
   )
-  Exit { link: name, notice_on, last_day, excused_by, rent, double_running, exit_fee }
+  Exit {
+    link: name,
+    notice_on,
+    notice_given: link.notice is not none,
+    last_day,
+    excused_by,
+    rent,
+    double_running,
+    exit_fee,
+  }
 }
 
 // The cheapest exit for each choice of an order, or of none. A tie goes to the earliest day.
@@ -182,6 +199,19 @@ fn request_under_way(edit rng: Rng, scale: Int) -> Request {
 
   for _, edit order in request.orders { order.spent = rng.below(6) == 0 }
 
+  // A notice may be for any day that was open to the link, and be longer than it had to be.
+  today = days[10 + rng.below(50)]
+  for name in request.links.keys() {
+    possible = days
+      .filter_map(day => model_exit(request, name, day, none))
+      .filter(exit => exit.notice_on <= today)
+    if rng.below(2) == 0 and rng.choice(possible) is some(exit) {
+      given_on = [request.today, exit.notice_on][rng.below(2)]
+      request.links[name].notice = Notice { given_on, last_day: exit.last_day }
+    }
+  }
+
+  request.today = today
   request
 }
 

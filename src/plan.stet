@@ -9,6 +9,8 @@ pub data Exit {
   link: Text,
   // Notice that's given on this day ends the link on its last day.
   notice_on: Date,
+  // The request says that this notice has been given, so there's no need to give it again.
+  notice_given: Bool = false,
   // The last day on which the link is in service and is paid for.
   last_day: Date,
   // The order that takes over its remaining commitment, if its fee is waived.
@@ -20,6 +22,8 @@ pub data Exit {
   // The penalty that remains to be paid.
   exit_fee: Charge,
 }
+
+pub Exit is Json { omits_defaults = true }
 
 // What is still to be paid for the link. This is what the plan minimizes.
 pub fn Exit.cost(self) -> Money { @rent + @exit_fee }

@@ -171,6 +171,7 @@ fn saving(request: Request, link: Link, unexcused: Exit, order: Order) -> Gain {
 
   claim is_best_saving(request, link, unexcused, order, result)
 
+  if link.notice is some(notice) and notice.last_day < request.today { return 0 }
   proof exits.rent_rises_with_time(request, link)
   earliest = unexcused.last_day.day_number()
   last_day = waivers.first_excused_end(request, link, order, earliest) else return 0

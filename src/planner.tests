@@ -158,6 +158,30 @@ test "the largest single saving is given up where that saves more in all" {
   expect chosen.excusing_orders() == ["N1", "N0"] and chosen.saving == 23_750
 }
 
+fn refusal_of(request: Request) -> Problem? {
+  _ = plan(request) catch problem { return problem }
+  none
+}
+
+fn mistake_in_dates(request: Request, name: Str, link: Link) -> Problem? {
+  given_on = link.notice?.given_on else request.today
+  if given_on > request.today { return :notice_after_today(name) }
+
+  served = given_on.plus_days(link.notice_days) else return :past_the_calendar(name)
+  var earliest = max(served, link.needed_until else served)
+  overlap = link.overlap_days else request.overlap_days
+  for order in link.replaced_by {
+    live_on = request.orders[order].live_on
+    if time.days_between(live_on, earliest) + 1 < overlap {
+      earliest = live_on.plus_days(overlap - 1) else return :past_the_calendar(name)
+    }
+  }
+
+  notice = try link.notice
+  if notice.last_day < served { return :notice_too_short(name, earliest) }
+  if notice.last_day < earliest { :ends_while_needed(name, earliest) } else { none }
+}
+
 // Generated values reach the ends of the calendar and of every range, which the model can't.
 test "any request is planned, unless its dates are impossible" (
   links: List<Link>,
@@ -173,18 +197,16 @@ test "any request is planned, unless its dates are impossible" (
   )
   request.today = today
 
-  runs_over = links.any(link => {
-    overlap = link.overlap_days else request.overlap_days
-    today.plus_days(link.notice_days) is none
-      or (overlap > 0
-        and orders.first() is some(order)
-        and order.live_on.plus_days(overlap - 1) is none)
-  })
+  // Most generated notices are refused, so each request is also tried without them.
+  if each(false, true) {
+    for _, edit link in request.links { link.notice = none }
+  }
 
+  mistakes = request.links.filter_map((name, link) => mistake_in_dates(request, name, link))
   if waiver.valid_from is some(opens) and waiver.valid_until is some(closes) and closes < opens {
     expect plan(request) fails :empty_waiver_period("A")
-  } else if runs_over {
-    expect plan(request) fails :past_the_calendar(_)
+  } else if not mistakes.is_empty() {
+    expect refusal_of(request) is some(problem) and mistakes.has(problem)
   } else {
     expect plan(request).exits.all(exit => exit.double_running <= exit.rent)
   }

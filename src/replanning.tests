@@ -1,7 +1,7 @@
 // Planning again, with a request that records what's already done.
-import ./plan { Plan }
+import ./plan { Exit, Plan }
 import ./planner
-import ./request { Carrier, Link, Order, Request, Waiver }
+import ./request { Carrier, Link, Notice, Order, Request, Waiver }
 import ./samples { date, order_live_on }
 
 const april_order = order_live_on("2027-04-01")
@@ -13,6 +13,12 @@ const route = Link {
   notice_days: 30,
   replaced_by: ["N0"],
 }
+
+fn notice(given_on: Str, last_day: Str) -> Notice {
+  Notice { given_on: date(given_on), last_day: date(last_day) }
+}
+
+const under_notice = Link { ..route, notice: notice("2027-03-31", "2027-04-30") }
 
 // The links are named R0, R1 and so on, and the orders N0 and SPARE.
 fn plan_of(links: [Link], orders: [Order] = [april_order], today: Str = "2027-04-15") -> Plan {
@@ -31,4 +37,73 @@ test "a spent order excuses nothing, but still counts for overlap and double-run
   exit = plan_of([route], [Order { ..order_live_on("2027-06-01"), spent: true }]).exits[0]
   expect exit.excused_by is none and exit.last_day == date("2027-06-30")
   expect exit.rent == 7500 and exit.double_running == 3000 and exit.exit_fee == 30_000
+}
+
+test "a link under notice keeps both dates, and is excused unless the order is spent" {
+  excused = Exit {
+    link: "R0",
+    notice_on: date("2027-03-31"),
+    notice_given: true,
+    last_day: date("2027-04-30"),
+    excused_by: "N0",
+    rent: 1500,
+    double_running: 1500,
+    exit_fee: 0,
+  }
+
+  chosen = plan_of([under_notice])
+  expect chosen.exits == [excused] and chosen.saving == 36_000
+
+  paying = plan_of([under_notice], [Order { ..april_order, spent: true }])
+  expect paying.exits == [Exit { ..excused, excused_by: none, exit_fee: 36_000 }]
+  expect paying.saving == 0
+}
+
+test "links under notice compete for a free order" {
+  chosen = plan_of([Link { ..under_notice, monthly_charge: 1000 }, under_notice])
+  expect chosen.exits[1].excused_by == "N0" and chosen.totals.cost == 14_000
+}
+
+test "a link under notice can't wait even a day for an order" {
+  exit = plan_of([under_notice], [Order { ..april_order, value: 35_999.99 }]).exits[0]
+  expect exit.last_day == date("2027-04-30") and exit.exit_fee == 36_000
+}
+
+test "if an order slips, the notice is refused until its last day is put back" {
+  orders = [order_live_on("2027-04-02")]
+  expect plan_of([under_notice], orders) fails :ends_while_needed("R0", date("2027-05-01"))
+
+  chosen = plan_of([Link { ..route, notice: notice("2027-03-31", "2027-05-31") }], orders)
+  expect chosen.exits[0].notice_on == date("2027-03-31") and chosen.exits[0].excused_by == "N0"
+  expect chosen.totals.cost == 4500 and chosen.saving == 33_000
+}
+
+test "a link can take a new waiver on its last day, and no later" {
+  on_the_day = plan_of([under_notice], today: "2027-04-30")
+  expect on_the_day.exits[0].excused_by == "N0" and on_the_day.totals.cost == 0
+
+  exit = plan_of([under_notice], today: each("2027-05-01", "9999-12-31")).exits[0]
+  expect exit.rent == 0 and exit.double_running == 0 and exit.exit_fee == 36_000
+}
+
+test "notice may have been given today, but not later" {
+  expect plan_of([under_notice], today: "2027-03-31").totals.cost == 3000
+  expect plan_of([under_notice], today: "2027-03-30") fails :notice_after_today("R0")
+}
+
+test "a notice that's too short is refused, with a day that would mend all of it" {
+  short = Link { ..route, notice: notice("2027-04-01", "2027-04-30") }
+  expect plan_of([short]) fails :notice_too_short("R0", date("2027-05-01"))
+
+  needed = Link { ..short, needed_until: date("2027-05-10") }
+  expect plan_of([needed]) fails :notice_too_short("R0", date("2027-05-10"))
+}
+
+test "a notice that ends a link while it's needed is refused, even once that's past" {
+  today = each("2027-04-15", "2027-12-31")
+  links = [Link { ..under_notice, needed_until: date("2027-05-10") }]
+  expect plan_of(links, today: today) fails :ends_while_needed("R0", date("2027-05-10"))
+
+  late = [Order { ..order_live_on("2027-04-12"), spent: each(false, true) }]
+  expect plan_of(links, late, today) fails :ends_while_needed("R0", date("2027-05-11"))
 }

@@ -15,7 +15,7 @@ fn exits_table(exits: [Exit]) -> Text {
   for exit in exits.sorted_by(exit => exit.notice_on) {
     rows.push([
       exit.link,
-      "{exit.notice_on}",
+      if exit.notice_given { "{exit.notice_on} (given)" } else { "{exit.notice_on}" },
       "{exit.last_day}",
       exit.excused_by else "-",
       amount(exit.rent),

@@ -2,6 +2,7 @@
 import json { Json }
 import time { Date }
 import ./billing { Money, MonthlyCharge, Percent }
+import ./exits
 import ./rules
 
 // No period can be longer than the calendar, which has the years 0 to 9999.
@@ -24,6 +25,9 @@ pub data Waiver {
 
 pub data Carrier { waiver: Waiver? = none }
 
+// Notice that the carrier has already had. Its dates may be more than `notice_days` apart.
+pub data Notice { given_on: Date, last_day: Date }
+
 // The contract for a link that is to be retired.
 pub data Link {
   carrier: Text,
@@ -40,6 +44,8 @@ pub data Link {
   overlap_days: Days? = none,
   // The link stays in service at least to the end of this day.
   needed_until: Date? = none,
+  // The plan keeps both of its dates, even if another day would be cheaper.
+  notice: Notice? = none,
 }
 
 // An order for a new link. Its value is all that it commits to the carrier.
@@ -70,6 +76,10 @@ pub type Problem =
   | unknown_order_carrier(order: Text, carrier: Text)
   | unknown_replacement(link: Text, order: Text)
   | empty_waiver_period(carrier: Text)
+  | notice_after_today(link: Text)
+  // In these two, `earliest` is the first last day that neither would refuse.
+  | notice_too_short(link: Text, earliest: Date)
+  | ends_while_needed(link: Text, earliest: Date)
   | past_the_calendar(link: Text)
   | total_too_large
 
@@ -84,6 +94,14 @@ pub Problem is Shown {
         "link {json.quote(link)} is replaced by the order {json.quote(order)}, which isn't listed"
       :empty_waiver_period(carrier) =>
         "carrier {json.quote(carrier)} has a waiver whose valid_until is before its valid_from"
+      :notice_after_today(link) =>
+        "link {json.quote(link)} has a notice whose given_on is after today"
+      :notice_too_short(link, earliest) =>
+        "link {json.quote(link)} has a notice whose last_day is less than notice_days after its "
+          + "given_on; the earliest last day is {earliest}"
+      :ends_while_needed(link, earliest) =>
+        "link {json.quote(link)} has a notice whose last_day is before needed_until, or before "
+          + "an overlap is complete; the earliest last day is {earliest}"
       :past_the_calendar(link) => "link {json.quote(link)} can't end before the year 10000"
       :total_too_large => "the costs add up to more cents than fit in 64 bits"
     }
@@ -122,5 +140,25 @@ pub fn Request.validate(self) fails Problem {
     for order in link.replaced_by {
       if not @orders.has(order) { fail Problem.unknown_replacement(name, order) }
     }
+
+    @validate_notice(name, link)
   }
+}
+
+fn Request.validate_notice(self, name: Text, link: Link) fails Problem {
+  proved require @links.get(name) == link, rules.names_are_listed(self, link)
+
+  claim succeeds == rules.notice_is_sound(self, link)
+  claim if fails problem { rules.has_problem(self, problem) }
+
+  notice = link.notice else return
+  if notice.given_on > @today { fail Problem.notice_after_today(name) }
+
+  first_safe = exits.first_safe_end(self, link) else fail Problem.past_the_calendar(name)
+  earliest = Date.from_day_number(first_safe)
+  if time.days_between(notice.given_on, notice.last_day) < link.notice_days {
+    fail Problem.notice_too_short(name, earliest)
+  }
+
+  if notice.last_day < earliest { fail Problem.ends_while_needed(name, earliest) }
 }

@@ -1,3 +1,5 @@
+import ./samples { date }
+
 const example: [u8] = embed "../examples/backbone.json"
 
 fn example_with(before: Str, after: Str) -> Request {
@@ -119,8 +121,23 @@ test "each refusal says what's wrong, and where" {
       Problem.empty_waiver_period("C"),
       `carrier "C" has a waiver whose valid_until is before its valid_from`,
     ),
+    (Problem.notice_after_today("L"), `link "L" has a notice whose given_on is after today`),
     (Problem.past_the_calendar("L"), `link "L" can't end before the year 10000`),
     (Problem.total_too_large, "the costs add up to more cents than fit in 64 bits"),
   )
   expect "{problem}" == message
+}
+
+test "the refusal of a last day gives the day to ask the carrier for" {
+  (start, end) = (`link "L" has a notice whose last_day is`, "the earliest last day is 2027-05-10")
+  expect Problem.notice_too_short("L", date("2027-05-10")).text()
+    == "{start} less than notice_days after its given_on; {end}"
+  expect Problem.ends_while_needed("L", date("2027-05-10")).text()
+    == "{start} before needed_until, or before an overlap is complete; {end}"
+}
+
+test "a notice needs both of its dates" {
+  (given, missing) = each(("given_on", "last_day"), ("last_day", "given_on"))
+  source = example.replace(": 75,", ": 75, \"notice\": \{\"{given}\": \"2027-01-31\"},")
+  expect refusal_of(source) == "\"links.MIL-VIE-100G.notice.{missing}\": is needed"
 }

@@ -11,13 +11,29 @@ pub spec fn overlap_is_complete(request: Request, link: Link, order: Order, last
 }
 
 // There's time for notice, the link is no longer needed, and its traffic has had time to move.
-pub spec fn may_end(request: Request, link: Link, last_day: Int) -> Bool {
-  last_day - link.notice_days >= epoch_day(request.today)
+pub spec fn is_safe_end(request: Request, link: Link, last_day: Int) -> Bool {
+  last_day - link.notice_days >= epoch_day(link.notice?.given_on else request.today)
     and (if link.needed_until is some(needed) { last_day >= epoch_day(needed) } else { true })
     and every name in link.replaced_by {
       request.orders.get(name) is some(order)
         and overlap_is_complete(request, link, order, last_day)
     }
+}
+
+// The day is safe, and is the one in the link's notice, if that's been given.
+pub spec fn may_end(request: Request, link: Link, last_day: Int) -> Bool {
+  is_safe_end(request, link, last_day)
+    and not (link.notice is some(notice) and last_day != epoch_day(notice.last_day))
+}
+
+// Notice has been given for a last day before this one.
+pub spec fn is_gone_on(link: Link, day: Int) -> Bool {
+  link.notice is some(notice) and epoch_day(notice.last_day) < day
+}
+
+// Nothing that the request records keeps this link from this order.
+pub spec fn may_take(request: Request, link: Link, _order_name: Text) -> Bool {
+  not is_gone_on(link, epoch_day(request.today))
 }
 
 pub spec fn rent_to(request: Request, link: Link, day: Int) -> Int {
@@ -85,15 +101,26 @@ pub spec fn double_running_cents(request: Request, link: Link, excused_by: Text?
   earlier + rent_cents(link.monthly_charge, day - 1, day)
 }
 
+// A notice that's been given keeps its date, and any other is given as late as it can be.
+pub spec fn states_its_notice(link: Link, exit: Exit) -> Bool {
+  if link.notice is some(notice) {
+    exit.notice_given and exit.notice_on == notice.given_on
+  } else {
+    not exit.notice_given
+      and epoch_day(exit.notice_on) + link.notice_days == epoch_day(exit.last_day)
+  }
+}
+
 // The exit is safe, gives the carrier its notice, and states what is owed.
 pub spec fn is_valid_exit(request: Request, link: Link, exit: Exit) -> Bool {
   last_day = epoch_day(exit.last_day)
   may_end(request, link, last_day)
-    and epoch_day(exit.notice_on) + link.notice_days == last_day
+    and states_its_notice(link, exit)
     and exit.rent.units == rent_cents(link.monthly_charge, epoch_day(request.today), last_day)
     and exit.double_running.units == double_running_cents(request, link, exit.excused_by, last_day)
     and if exit.excused_by is some(name) {
       request.orders.get(name) is some(order)
+        and may_take(request, link, name)
         and excuses(request, link, order, last_day)
         and exit.exit_fee == 0
     } else {
@@ -176,17 +203,29 @@ pub spec fn is_ever_offered(waiver: Waiver) -> Bool {
   any day: DayNumber { is_offered_on(waiver, day) }
 }
 
-// Every name is listed, and every waiver is offered on some day.
+// Every name is listed, every waiver is offered on some day, and every notice can be kept.
 pub spec fn is_well_formed(request: Request) -> Bool {
   (every _, carrier in request.carriers {
     if carrier.waiver is some(waiver) { is_ever_offered(waiver) }
   })
     and (every _, order in request.orders { request.carriers.has(order.carrier) })
-    and every _, link in request.links { names_are_listed(request, link) }
+    and every _, link in request.links {
+      names_are_listed(request, link) and notice_is_sound(request, link)
+    }
 }
 
 pub spec fn names_are_listed(request: Request, link: Link) -> Bool {
   request.carriers.has(link.carrier) and every name in link.replaced_by { request.orders.has(name) }
+}
+
+pub spec fn notice_is_sound(request: Request, link: Link) -> Bool {
+  notice = link.notice else return true
+  epoch_day(notice.given_on) <= epoch_day(request.today)
+    and is_safe_end(request, link, epoch_day(notice.last_day))
+}
+
+pub spec fn is_first_safe_end(request: Request, link: Link, last_day: Int) -> Bool {
+  every day: DayNumber { is_safe_end(request, link, day) == (last_day <= day) }
 }
 
 pub spec fn can_ever_end(request: Request, link: Link) -> Bool {
@@ -217,6 +256,18 @@ pub spec fn has_problem(request: Request, problem: Problem) -> Bool {
     :empty_waiver_period(name) => request.carriers.get(name) is some(carrier)
       and carrier.waiver is some(waiver)
       and not is_ever_offered(waiver)
+    :notice_after_today(name) => request.links.get(name) is some(link)
+      and link.notice is some(notice)
+      and epoch_day(notice.given_on) > epoch_day(request.today)
+    :notice_too_short(name, earliest) => request.links.get(name) is some(link)
+      and link.notice is some(notice)
+      and epoch_day(notice.last_day) - epoch_day(notice.given_on) < link.notice_days
+      and is_first_safe_end(request, link, epoch_day(earliest))
+    :ends_while_needed(name, earliest) => request.links.get(name) is some(link)
+      and link.notice is some(notice)
+      and epoch_day(notice.last_day) - epoch_day(notice.given_on) >= link.notice_days
+      and not is_safe_end(request, link, epoch_day(notice.last_day))
+      and is_first_safe_end(request, link, epoch_day(earliest))
     :past_the_calendar(name) => request.links.get(name) is some(link)
       and names_are_listed(request, link)
       and not can_ever_end(request, link)

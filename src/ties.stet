@@ -52,7 +52,7 @@ pub fn end_sooner(request: Request, edit chosen: List<Exit>) {
 
 // Returns the soonest exit that an unused order gives an excused link, if its last day was free.
 fn sooner_exit(request: Request, link: Link, exit: Exit, used: Set<Text?>) -> Exit? {
-  proved require rules.names_are_listed(request, link)
+  proved require rules.names_are_listed(request, link), rules.notice_is_sound(request, link)
   proved require is_valid_exit(request, link, exit)
 
   claim if result is some(sooner) {

@@ -9,7 +9,7 @@ import ./rules
 const calendar_end: DayNumber = 2_932_896
 
 // Returns the first day from `earliest` on which the link can end with its fee excused by the
-// order.
+// order. A link under notice can't wait past its last day.
 pub fn first_excused_end(
   request: Request,
   link: Link,
@@ -19,11 +19,15 @@ pub fn first_excused_end(
   proved require request.carriers.has(link.carrier)
 
   claim if result is some(first) {
-    earliest <= first and rules.excuses(request, link, order, first)
+    earliest <= first
+      and not rules.is_gone_on(link, first)
+      and rules.excuses(request, link, order, first)
   }
 
   claim every day: DayNumber {
-    if earliest <= day and rules.excuses(request, link, order, day) {
+    if earliest <= day
+        and not rules.is_gone_on(link, day)
+        and rules.excuses(request, link, order, day) {
       result is some(first) and first <= day
     }
   }
@@ -44,6 +48,7 @@ pub fn first_excused_end(
   }
 
   if waiver.window_days is some(days) { last = min(last, live_on + days) }
+  if link.notice is some(notice) { last = min(last, notice.last_day.day_number()) }
   if first > last { return none }
   first_covered_day(waiver, link, order, first, last)
 }

@@ -20,7 +20,9 @@ spec fn can_wait_for(
   order: Order,
   day: Int,
 ) -> Bool {
-  epoch_day(unexcused.last_day) <= day and rules.excuses(request, link, order, day)
+  epoch_day(unexcused.last_day) <= day
+    and not rules.is_gone_on(link, day)
+    and rules.excuses(request, link, order, day)
 }
 
 spec fn can_excuse(request: Request, link: Link, unexcused: Exit, order: Order) -> Bool {
