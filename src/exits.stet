@@ -165,6 +165,7 @@ pub fn exit_on(
     notice_given: link.notice is not none,
     last_day: Date.from_day_number(last_day),
     excused_by,
+    agreed_waiver: link.agreed_waiver,
     rent: rent_through(request, link, last_day),
     double_running: double_running(request, link, excused_by, last_day),
     exit_fee: if excused_by is none { fee } else { 0 },

@@ -56,7 +56,12 @@ fn model_exit(request: Request, name: Str, last_day: Date, excused_by: Text?) ->
   remaining = rent_where(link, day => last_day < day <= link.term_end)
   var exit_fee = (remaining * link.exit_fee_percent).div(100, :half_up)
   if excused_by is some(order) {
-    if last_day < request.today { return none }
+    if last_day < request.today and link.agreed_waiver is none { return none }
+    if link.agreed_waiver is some(agreed) and agreed != order { return none }
+    if request.links.any((key, rival) => key != name and rival.agreed_waiver == order) {
+      return none
+    }
+
     if not is_waived(request, link, request.orders[order], last_day, remaining) { return none }
     exit_fee = 0
   }
@@ -72,6 +77,7 @@ fn model_exit(request: Request, name: Str, last_day: Date, excused_by: Text?) ->
     notice_given: link.notice is not none,
     last_day,
     excused_by,
+    agreed_waiver: link.agreed_waiver,
     rent,
     double_running,
     exit_fee,
@@ -199,8 +205,18 @@ fn request_under_way(edit rng: Rng, scale: Int) -> Request {
 
   for _, edit order in request.orders { order.spent = rng.below(6) == 0 }
 
+  var free = request.orders.keys().filter(name => not request.orders[name].spent)
+  rng.shuffle(edit free)
+  for _, edit link in request.links {
+    if rng.below(3) == 0
+        and free.pop() is some(name)
+        and request.orders[name].carrier == link.carrier {
+      link.agreed_waiver = name
+    }
+  }
+
   // A notice may be for any day that was open to the link, and be longer than it had to be.
-  today = days[10 + rng.below(50)]
+  today = days[10 + rng.below(70)]
   for name in request.links.keys() {
     possible = days
       .filter_map(day => model_exit(request, name, day, none))
@@ -260,9 +276,20 @@ test "where many plans cost the same, the plan borrows as few waivers as the mod
 test "part-way through a migration, the plan is still the model's" {
   scale = each(2, 10, 1_000_000)
   var rng = random.new(scale), plans_that_save = 0
-  for _ in 0..200 {
-    if plan_as_modeled(request_under_way(edit rng, scale)).saving > 0 { plans_that_save += 1 }
+  var kinds_of_exit = Set<(Bool, Bool, Bool, Bool)>()
+  for _ in 0..400 {
+    request = request_under_way(edit rng, scale)
+    chosen = plan_as_modeled(request)
+    if chosen.saving > 0 { plans_that_save += 1 }
+    for exit in chosen.exits {
+      has_ended = exit.last_day < request.today
+      kinds_of_exit.add(
+        (exit.notice_given, has_ended, exit.agreed_waiver is none, exit.excused_by is none)
+      )
+    }
   }
 
-  expect plans_that_save >= 40
+  // A link has no notice, is under notice or has ended. Each came up with and without an agreement,
+  // both excused and paying, except that a link that has ended takes no new waiver.
+  expect plans_that_save >= 80 and kinds_of_exit.size == 11
 }

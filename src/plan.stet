@@ -15,6 +15,8 @@ pub data Exit {
   last_day: Date,
   // The order that takes over its remaining commitment, if its fee is waived.
   excused_by: Text?,
+  // The order that the request says is agreed for it, whether or not that's used.
+  agreed_waiver: Text? = none,
   // The rent from the day after the request's `today`, through the last day.
   rent: Charge,
   // The part of that rent that's paid while a replacement is live too.

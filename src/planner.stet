@@ -149,7 +149,7 @@ fn unexcused_exits(request: Request) -> List<Exit> {
   unexcused
 }
 
-// Has a row for each link, and a column for each order.
+// Has a row for each link, and a column for each order. An order that a link may not take saves 0.
 fn savings_table(request: Request, unexcused: [Exit]) -> List<List<Gain>> {
   require unexcused.size == request.links.size
   proved require rules.is_well_formed(request)
@@ -157,11 +157,13 @@ fn savings_table(request: Request, unexcused: [Exit]) -> List<List<Gain>> {
   claim is_savings_table(request, unexcused, result)
 
   links = request.links.values()
-  orders = request.orders.values()
-  List.filled_by(
-    links.size,
-    at => orders.map(order => saving(request, links[at], unexcused[at], order)),
-  )
+  orders = request.orders.entry_list()
+  agreed = waivers.agreed_orders(request)
+  is_agreed = orders.map(order => agreed.has(order.key))
+  List.filled_by(links.size, at => List.filled_by(orders.size, column => {
+    if not waivers.may_take(request, links[at], orders[column].key, is_agreed[column]) { return 0 }
+    saving(request, links[at], unexcused[at], orders[column].value)
+  }))
 }
 
 // The cents that the order would save on the link, after any rent that's paid to wait for it. This
@@ -171,7 +173,6 @@ fn saving(request: Request, link: Link, unexcused: Exit, order: Order) -> Gain {
 
   claim is_best_saving(request, link, unexcused, order, result)
 
-  if link.notice is some(notice) and notice.last_day < request.today { return 0 }
   proof exits.rent_rises_with_time(request, link)
   earliest = unexcused.last_day.day_number()
   last_day = waivers.first_excused_end(request, link, order, earliest) else return 0

@@ -137,6 +137,15 @@ test "a spent order isn't taken to end a link sooner" {
   expect plan_with_waivers([penny_link], orders).excusing_orders() == ["N0"]
 }
 
+test "no agreement is broken to end a link sooner" {
+  orders = [order_live_on("2027-01-20"), order_live_on("2027-01-05")]
+  bound = Link { ..penny_link, agreed_waiver: "N0" }
+  expect plan_with_waivers([bound], orders).excusing_orders() == ["N0"]
+
+  holder = Link { ..sample_link(), exit_fee_percent: 0, agreed_waiver: "N1" }
+  expect plan_with_waivers([penny_link, holder], orders).excusing_orders() == ["N0", none]
+}
+
 test "an order that one link gives up can end another sooner" {
   // Only the short link can use N2, which is small.
   short = Link { ..penny_link, term_end: date("2027-06-30") }
@@ -191,11 +200,16 @@ test "any request is planned, unless its dates are impossible" (
 ) {
   replaced_by: List<Text> = if orders.is_empty() { [] } else { ["N0"] }
   var request = request_of(
-    links.map(link => Link { ..link, carrier: "A", replaced_by }),
+    links.map(link => Link { ..link, carrier: "A", replaced_by, agreed_waiver: none }),
     orders.map(order => Order { ..order, carrier: "A" }),
     waiver,
   )
   request.today = today
+
+  // A generated name would hardly ever be listed, so the first link's agreement is for N0.
+  if links.first()?.agreed_waiver is not none and orders.first()?.spent == false {
+    request.links["L0"].agreed_waiver = "N0"
+  }
 
   // Most generated notices are refused, so each request is also tried without them.
   if each(false, true) {

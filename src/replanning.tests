@@ -1,6 +1,8 @@
 // Planning again, with a request that records what's already done.
+import json
 import ./plan { Exit, Plan }
 import ./planner
+import ./report
 import ./request { Carrier, Link, Notice, Order, Request, Waiver }
 import ./samples { date, order_live_on }
 
@@ -19,6 +21,7 @@ fn notice(given_on: Str, last_day: Str) -> Notice {
 }
 
 const under_notice = Link { ..route, notice: notice("2027-03-31", "2027-04-30") }
+const agreed = Link { ..under_notice, agreed_waiver: "N0" }
 
 // The links are named R0, R1 and so on, and the orders N0 and SPARE.
 fn plan_of(links: [Link], orders: [Order] = [april_order], today: Str = "2027-04-15") -> Plan {
@@ -106,4 +109,72 @@ test "a notice that ends a link while it's needed is refused, even once that's p
 
   late = [Order { ..order_live_on("2027-04-12"), spent: each(false, true) }]
   expect plan_of(links, late, today) fails :ends_while_needed("R0", date("2027-05-11"))
+}
+
+test "an agreed order stays with its link, though it would save more on another" {
+  chosen = plan_of([Link { ..agreed, monthly_charge: 1000 }, under_notice])
+  expect chosen.exits[0].excused_by == "N0" and chosen.exits[1].exit_fee == 36_000
+  expect chosen.totals.cost == 38_000 and chosen.saving == 12_000
+}
+
+const small_order = Order { ..april_order, value: 33_000 }
+
+test "a link whose agreed order is too small pays its fee or waits, and takes no other" {
+  paying = plan_of([agreed], [small_order, april_order]).exits[0]
+  expect paying.exit_fee == 36_000 and paying.excused_by is none and paying.agreed_waiver == "N0"
+
+  waiting = plan_of([Link { ..agreed, notice: none }], [small_order, april_order]).exits[0]
+  expect (waiting.notice_on, waiting.last_day) == (date("2027-05-01"), date("2027-05-31"))
+  expect waiting.excused_by == "N0" and waiting.cost() == 4500
+}
+
+test "an agreed order that goes unused still excuses no other link" {
+  holder = Link {
+    ..route,
+    replaced_by: [],
+    notice_days: 15,
+    exit_fee_percent: 50,
+    agreed_waiver: "N0",
+  }
+
+  chosen = plan_of([holder, route], [order_live_on("2028-03-02")])
+  expect chosen.exits[0].last_day == date("2027-04-30") and chosen.exits[0].exit_fee == 18_000
+  expect chosen.exits[1].last_day == date("2028-03-31") and chosen.exits[1].exit_fee == 3000
+  expect chosen.totals.cost == 57_000
+}
+
+test "an agreed waiver isn't used if it saves nothing" {
+  expect plan_of([Link { ..agreed, exit_fee_percent: 0 }]).exits[0].excused_by is none
+}
+
+test "an agreed waiver still excuses a link that has ended" {
+  chosen = plan_of([agreed], today: each("2027-05-01", "9999-12-31"))
+  expect chosen.totals.cost == 0 and chosen.saving == 36_000
+}
+
+test "an agreed order has to be listed, unspent, with the link's carrier and agreed only once" {
+  expect plan_of([Link { ..agreed, agreed_waiver: "N9" }]) fails :unknown_agreed_order("R0", "N9")
+  (spent, foreign) = (Order { ..april_order, spent: true }, Order { ..april_order, carrier: "B" })
+  expect plan_of([agreed], [spent]) fails :agreed_order_spent("R0", "N0")
+  expect plan_of([agreed], [foreign]) fails :agreed_order_of_other_carrier("R0", "N0")
+  expect plan_of([agreed, route, agreed]) fails :order_agreed_twice("R0", "R2", "N0")
+}
+
+test "the report marks a given notice, and an agreed waiver whether or not it's used" {
+  (link, order, start) = each(
+    (route, april_order, "R0 2027-04-15 2027-05-15 N0 2,951.61"),
+    (under_notice, april_order, "R0 2027-03-31 (given) 2027-04-30 N0 1,500.00"),
+    (agreed, april_order, "R0 2027-03-31 (given) 2027-04-30 N0 (agreed) 1,500.00"),
+    (agreed, small_order, "R0 2027-03-31 (given) 2027-04-30 - (N0 agreed, not used) 1,500.00"),
+  )
+  row = report.render(plan_of([link], [order])).lines()[1].words().list().join(" ")
+  expect row.starts_with(start)
+}
+
+test "the JSON has a given notice and an agreed waiver, only where they apply" {
+  chosen = plan_of([agreed, route], [small_order])
+  printed = chosen.to_json().words().list().join("")
+  expect printed.contains(`"notice_given":true,"last_day":"2027-04-30","agreed_waiver":"N0","rent"`)
+  expect printed.contains(`{"link":"R1","notice_on":"2027-04-15","last_day":"2027-05-15","rent"`)
+  expect json.decode_strict<Plan>(printed) == chosen
 }

@@ -17,7 +17,7 @@ fn exits_table(exits: [Exit]) -> Text {
       exit.link,
       if exit.notice_given { "{exit.notice_on} (given)" } else { "{exit.notice_on}" },
       "{exit.last_day}",
-      exit.excused_by else "-",
+      waiver_cell(exit),
       amount(exit.rent),
       amount(exit.double_running),
       amount(exit.exit_fee),
@@ -25,6 +25,11 @@ fn exits_table(exits: [Exit]) -> Text {
   }
 
   unicode.format_table(rows, [:left, :left, :left, :left, :right, :right, :right])
+}
+
+fn waiver_cell(exit: Exit) -> Text {
+  agreed = exit.agreed_waiver else return exit.excused_by else "-"
+  if exit.excused_by is none { "- ({agreed} agreed, not used)" } else { "{agreed} (agreed)" }
 }
 
 fn totals_table(plan: Plan) -> Text {

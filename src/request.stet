@@ -46,6 +46,8 @@ pub data Link {
   needed_until: Date? = none,
   // The plan keeps both of its dates, even if another day would be cheaper.
   notice: Notice? = none,
+  // The link takes no order but this one, and no other link takes it, even if it goes unused.
+  agreed_waiver: Text? = none,
 }
 
 // An order for a new link. Its value is all that it commits to the carrier.
@@ -80,6 +82,10 @@ pub type Problem =
   // In these two, `earliest` is the first last day that neither would refuse.
   | notice_too_short(link: Text, earliest: Date)
   | ends_while_needed(link: Text, earliest: Date)
+  | unknown_agreed_order(link: Text, order: Text)
+  | agreed_order_spent(link: Text, order: Text)
+  | agreed_order_of_other_carrier(link: Text, order: Text)
+  | order_agreed_twice(link: Text, other_link: Text, order: Text)
   | past_the_calendar(link: Text)
   | total_too_large
 
@@ -102,10 +108,20 @@ pub Problem is Shown {
       :ends_while_needed(link, earliest) =>
         "link {json.quote(link)} has a notice whose last_day is before needed_until, or before "
           + "an overlap is complete; the earliest last day is {earliest}"
+      :unknown_agreed_order(link, order) => "{agreement(link, order)}, which isn't listed"
+      :agreed_order_spent(link, order) => "{agreement(link, order)}, which is spent"
+      :agreed_order_of_other_carrier(link, order) =>
+        "{agreement(link, order)}, which is with another carrier"
+      :order_agreed_twice(link, other_link, order) =>
+        "{agreement(link, order)}, and so has link {json.quote(other_link)}"
       :past_the_calendar(link) => "link {json.quote(link)} can't end before the year 10000"
       :total_too_large => "the costs add up to more cents than fit in 64 bits"
     }
   }
+}
+
+fn agreement(link: Str, order: Str) -> Text {
+  "link {json.quote(link)} has the agreed order {json.quote(order)}"
 }
 
 // Reads a request from JSON. It refuses unknown fields and repeated names, so that a slip can't
@@ -143,6 +159,8 @@ pub fn Request.validate(self) fails Problem {
 
     @validate_notice(name, link)
   }
+
+  @validate_agreements()
 }
 
 fn Request.validate_notice(self, name: Text, link: Link) fails Problem {
@@ -161,4 +179,19 @@ fn Request.validate_notice(self, name: Text, link: Link) fails Problem {
   }
 
   if notice.last_day < earliest { fail Problem.ends_while_needed(name, earliest) }
+}
+
+fn Request.validate_agreements(self) fails Problem {
+  claim succeeds == rules.agreements_are_sound(self)
+  claim if fails problem { rules.has_problem(self, problem) }
+
+  var holders = Map<Text, Text>()
+  for name, link in @links {
+    agreed = link.agreed_waiver else continue
+    order = @orders.get(agreed) else fail Problem.unknown_agreed_order(name, agreed)
+    if order.spent { fail Problem.agreed_order_spent(name, agreed) }
+    if order.carrier != link.carrier { fail Problem.agreed_order_of_other_carrier(name, agreed) }
+    if holders.get(agreed) is some(holder) { fail Problem.order_agreed_twice(holder, name, agreed) }
+    holders[agreed] = name
+  }
 }

@@ -141,3 +141,13 @@ test "a notice needs both of its dates" {
   source = example.replace(": 75,", ": 75, \"notice\": \{\"{given}\": \"2027-01-31\"},")
   expect refusal_of(source) == "\"links.MIL-VIE-100G.notice.{missing}\": is needed"
 }
+
+test "the refusal of an agreed waiver names the link and the order" {
+  (problem, reason) = each(
+    (Problem.unknown_agreed_order("L", "N"), "which isn't listed"),
+    (Problem.agreed_order_spent("L", "N"), "which is spent"),
+    (Problem.agreed_order_of_other_carrier("L", "N"), "which is with another carrier"),
+    (Problem.order_agreed_twice("L", "M", "N"), `and so has link "M"`),
+  )
+  expect "{problem}" == `link "L" has the agreed order "N", ` + reason
+}

@@ -31,9 +31,17 @@ pub spec fn is_gone_on(link: Link, day: Int) -> Bool {
   link.notice is some(notice) and epoch_day(notice.last_day) < day
 }
 
-// Nothing that the request records keeps this link from this order.
-pub spec fn may_take(request: Request, link: Link, _order_name: Text) -> Bool {
-  not is_gone_on(link, epoch_day(request.today))
+pub spec fn is_agreed(request: Request, order_name: Text) -> Bool {
+  any _, link in request.links { link.agreed_waiver == order_name }
+}
+
+// The order is the one that's agreed for the link. Or neither has an agreement, and the link hasn't
+// ended.
+pub spec fn may_take(request: Request, link: Link, order_name: Text) -> Bool {
+  link.agreed_waiver == order_name
+    or (link.agreed_waiver is none
+      and not is_agreed(request, order_name)
+      and not is_gone_on(link, epoch_day(request.today)))
 }
 
 pub spec fn rent_to(request: Request, link: Link, day: Int) -> Int {
@@ -116,6 +124,7 @@ pub spec fn is_valid_exit(request: Request, link: Link, exit: Exit) -> Bool {
   last_day = epoch_day(exit.last_day)
   may_end(request, link, last_day)
     and states_its_notice(link, exit)
+    and exit.agreed_waiver == link.agreed_waiver
     and exit.rent.units == rent_cents(link.monthly_charge, epoch_day(request.today), last_day)
     and exit.double_running.units == double_running_cents(request, link, exit.excused_by, last_day)
     and if exit.excused_by is some(name) {
@@ -203,12 +212,14 @@ pub spec fn is_ever_offered(waiver: Waiver) -> Bool {
   any day: DayNumber { is_offered_on(waiver, day) }
 }
 
-// Every name is listed, every waiver is offered on some day, and every notice can be kept.
+// Every name is listed, every waiver is offered on some day, and every notice and agreement can be
+// kept.
 pub spec fn is_well_formed(request: Request) -> Bool {
   (every _, carrier in request.carriers {
     if carrier.waiver is some(waiver) { is_ever_offered(waiver) }
   })
     and (every _, order in request.orders { request.carriers.has(order.carrier) })
+    and agreements_are_sound(request)
     and every _, link in request.links {
       names_are_listed(request, link) and notice_is_sound(request, link)
     }
@@ -222,6 +233,24 @@ pub spec fn notice_is_sound(request: Request, link: Link) -> Bool {
   notice = link.notice else return true
   epoch_day(notice.given_on) <= epoch_day(request.today)
     and is_safe_end(request, link, epoch_day(notice.last_day))
+}
+
+// Each agreed order is listed, unspent, with its link's carrier, and agreed for that link alone.
+pub spec fn agreements_are_sound(request: Request) -> Bool {
+  every name, link in request.links {
+    if link.agreed_waiver is some(agreed) {
+      request.orders.get(agreed) is some(order)
+        and not order.spent
+        and order.carrier == link.carrier
+        and every other_name, other in request.links {
+          other_name == name or other.agreed_waiver != agreed
+        }
+    }
+  }
+}
+
+spec fn is_agreed_for(request: Request, link_name: Text, order_name: Text) -> Bool {
+  request.links.get(link_name) is some(link) and link.agreed_waiver == order_name
 }
 
 pub spec fn is_first_safe_end(request: Request, link: Link, last_day: Int) -> Bool {
@@ -268,6 +297,17 @@ pub spec fn has_problem(request: Request, problem: Problem) -> Bool {
       and epoch_day(notice.last_day) - epoch_day(notice.given_on) >= link.notice_days
       and not is_safe_end(request, link, epoch_day(notice.last_day))
       and is_first_safe_end(request, link, epoch_day(earliest))
+    :unknown_agreed_order(name, agreed) =>
+      is_agreed_for(request, name, agreed) and not request.orders.has(agreed)
+    :agreed_order_spent(name, agreed) => is_agreed_for(request, name, agreed)
+      and request.orders.get(agreed) is some(order)
+      and order.spent
+    :agreed_order_of_other_carrier(name, agreed) => is_agreed_for(request, name, agreed)
+      and request.orders.get(agreed) is some(order)
+      and order.carrier != request.links[name].carrier
+    :order_agreed_twice(name, other_name, agreed) => name != other_name
+      and is_agreed_for(request, name, agreed)
+      and is_agreed_for(request, other_name, agreed)
     :past_the_calendar(name) => request.links.get(name) is some(link)
       and names_are_listed(request, link)
       and not can_ever_end(request, link)

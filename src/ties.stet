@@ -24,6 +24,7 @@ pub fn end_sooner(request: Request, edit chosen: List<Exit>) {
 
   spec start = chosen
   links = request.links.values()
+  agreed = waivers.agreed_orders(request)
   var used = Set.of(chosen.map(exit => exit.excused_by))
   loop {
     invariant is_valid_plan(request, chosen) and are_no_worse(chosen, start)
@@ -39,7 +40,7 @@ pub fn end_sooner(request: Request, edit chosen: List<Exit>) {
       invariant has_moved
         or every done in 0..at { wins_its_ties(request, links[done], chosen[done], chosen) }
 
-      sooner = sooner_exit(request, link, chosen[at], used) else continue
+      sooner = sooner_exit(request, link, chosen[at], used, agreed) else continue
       _ = used.swap_remove(chosen[at].excused_by)
       used.add(sooner.excused_by)
       chosen[at] = sooner
@@ -51,7 +52,14 @@ pub fn end_sooner(request: Request, edit chosen: List<Exit>) {
 }
 
 // Returns the soonest exit that an unused order gives an excused link, if its last day was free.
-fn sooner_exit(request: Request, link: Link, exit: Exit, used: Set<Text?>) -> Exit? {
+fn sooner_exit(
+  request: Request,
+  link: Link,
+  exit: Exit,
+  used: Set<Text?>,
+  agreed: Set<Text>,
+) -> Exit? {
+  proved require every name: Text { agreed.has(name) == rules.is_agreed(request, name) }
   proved require rules.names_are_listed(request, link), rules.notice_is_sound(request, link)
   proved require is_valid_exit(request, link, exit)
 
@@ -98,6 +106,7 @@ fn sooner_exit(request: Request, link: Link, exit: Exit, used: Set<Text?>) -> Ex
     }
 
     if used.has(name) and exit.excused_by != name { continue }
+    if not waivers.may_take(request, link, name, agreed.has(name)) { continue }
     day = waivers.first_excused_end(request, link, order, earliest) else continue
     if day < last_day {
       last_day = day

@@ -8,6 +8,30 @@ import ./rules
 // 9999-12-31
 const calendar_end: DayNumber = 2_932_896
 
+// The names of the orders that are agreed for some link.
+pub fn agreed_orders(request: Request) -> Set<Text> {
+  claim every name: Text { result.has(name) == rules.is_agreed(request, name) }
+
+  var agreed = Set<Text>()
+  for _, link in request.links {
+    if link.agreed_waiver is some(name) { agreed.add(name) }
+  }
+
+  agreed
+}
+
+// A link with an agreed waiver keeps to that order. Any other competes for the free ones, until it
+// has ended.
+pub fn may_take(request: Request, link: Link, order_name: Text, is_agreed: Bool) -> Bool {
+  proved require is_agreed == rules.is_agreed(request, order_name)
+
+  claim result == rules.may_take(request, link, order_name)
+
+  if link.agreed_waiver is some(agreed) { return agreed == order_name }
+  has_ended = link.notice is some(notice) and notice.last_day < request.today
+  not is_agreed and not has_ended
+}
+
 // Returns the first day from `earliest` on which the link can end with its fee excused by the
 // order. A link under notice can't wait past its last day.
 pub fn first_excused_end(
