@@ -36,6 +36,36 @@ test "the example's plan is printed as JSON" with scenarios {
   })
 }
 
+// The example on 2027-04-30, when its first notice has been given.
+fn example_under_way() -> Text {
+  notice = `"notice": {"given_on": "2027-04-01", "last_day": "2027-06-30"}`
+  example
+    .replace("2027-01-31", "2027-04-30")
+    .replace(": 75,", ": 75, {notice}, \"agreed_waiver\": \"GVA-MIL-400G\",")
+}
+
+test "three months on, the example keeps its dates and its pairing" with scenarios {
+  with_tool(() => {
+    first = json.decode_strict<commitments.Plan>(example_plan)
+    printed = run_command("--json", input: example_under_way()).stdout
+    again = json.decode_strict<commitments.Plan>(printed)
+    expect again.exits.map(exit => (exit.notice_on, exit.last_day, exit.excused_by))
+      == first.exits.map(exit => (exit.notice_on, exit.last_day, exit.excused_by))
+    expect again.totals.cost == 43_503.50 and again.saving == 250_000
+  })
+}
+
+test "a mistake in what's recorded exits with 1" with scenarios {
+  (before, after, message) = each(
+    ("2027-04-30", "2027-03-31", "a notice whose given_on is after today"),
+    ("240000,", `240000, "spent": true,`, `the agreed order "GVA-MIL-400G", which is spent`),
+  )
+  with_tool(() => {
+    expect run_command("", input: example_under_way().replace(before, after))
+      == refusal(1, "link \"MIL-VIE-100G\" has {message}")
+  })
+}
+
 test "a plan with no links has every field in JSON" with scenarios {
   request = `{"today": "2027-01-31", "overlap_days": 0, "carriers": {}, "links": {}, "orders": {}}`
   zeros = `{"rent":0.00,"double_running":0.00,"exit_fees":0.00,"cost":0.00}`

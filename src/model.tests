@@ -293,3 +293,42 @@ test "part-way through a migration, the plan is still the model's" {
   // both excused and paying, except that a link that has ended takes no new waiver.
   expect plans_that_save >= 80 and kinds_of_exit.size == 11
 }
+
+// The request of a planner who has followed the plan up to `today`.
+fn after_following(take request: Request, chosen: Plan, today: Date) -> Request {
+  request.today = today
+  for exit in chosen.exits.filter(exit => exit.notice_on <= today) {
+    edit link = request.links[exit.link]
+    link.notice = Notice { given_on: exit.notice_on, last_day: exit.last_day }
+    link.agreed_waiver = exit.excused_by else link.agreed_waiver
+  }
+
+  request
+}
+
+test "each time that a plan is followed and made again, its cost falls by the rent between" {
+  scale = each(2, 10, 1_000_000)
+  var rng = random.new(scale)
+  for _ in 0..100 {
+    var request = if rng.below(2) == 0 {
+      request_with_ties(edit rng, scale)
+    } else {
+      request_under_way(edit rng, scale)
+    }
+
+    var chosen = planner.plan(request)
+    while request.today.plus_days(rng.below(20)) is some(today) and days.has(today) {
+      paid = chosen.exits.sum(exit => {
+        rent_where(
+          request.links[exit.link],
+          day => request.today < day <= min(today, exit.last_day),
+        )
+      })
+
+      request = after_following(request, chosen, today)
+      again = planner.plan(request)
+      expect again.totals.cost == chosen.totals.cost - paid
+      chosen = again
+    }
+  }
+}
