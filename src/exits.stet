@@ -15,7 +15,8 @@ pub fn earliest_end(request: Request, link: Link) -> DayNumber? {
   proved require rules.names_are_listed(request, link), rules.notice_is_sound(request, link)
 
   claim every day: DayNumber {
-    rules.may_end(request, link, day) == (result is some(earliest) and earliest <= day)
+    rules.may_end(request, link, day)
+      == (result is some(earliest) and earliest <= day and not rules.is_gone_on(link, day))
   }
 
   if link.notice is some(notice) {

@@ -26,6 +26,12 @@ pub fn plan(request: Request) -> Plan fails Problem {
   claim if succeeds { is_valid_plan(request, result.exits) }
   claim if succeeds { result.totals.adds_up(result.exits) }
 
+  // Nothing that's already done is undone, and no order is promised twice.
+  claim if succeeds { rules.keeps_what_is_recorded(request, result.exits) }
+
+  // Every carrier gets its full notice, and only a notice that's been given is in the past.
+  claim if succeeds { rules.gives_full_notice(request, result.exits) }
+
   // Double-running is a part of the rent, and never more than it.
   claim if succeeds {
     every exit in result.exits { exit.double_running <= exit.rent }
@@ -118,6 +124,7 @@ pub fn plan(request: Request) -> Plan fails Problem {
     baseline_is_cheapest(request, unexcused, other)
   }
 
+  proof valid_plan_keeps_the_record(request, chosen)
   proof no_sooner_day_is_as_cheap(request, unexcused, chosen)
   proof rents_include_double_running(request, chosen)
   proof rents_include_double_running(request, unexcused)
@@ -204,7 +211,9 @@ fn paired_exits(request: Request, unexcused: [Exit], pairing: [Int?]) -> List<Ex
   proved require matching.is_pairing(pairing, request.links.size, request.orders.size)
   proved require every at, link in request.links.entry_list() {
     if pairing[at] is some(column) {
-      can_excuse(request, link.value, unexcused[at], request.orders.entry_list()[column].value)
+      order = request.orders.entry_list()[column]
+      rules.may_take(request, link.value, order.key)
+        and can_excuse(request, link.value, unexcused[at], order.value)
     }
   }
 
@@ -223,7 +232,7 @@ fn paired_exits(request: Request, unexcused: [Exit], pairing: [Int?]) -> List<Ex
 
 fn excused_exit(request: Request, link: Link, unexcused: Exit, order_name: Text) -> Exit {
   proved require rules.names_are_listed(request, link)
-  proved require is_valid_exit(request, link, unexcused)
+  proved require is_valid_exit(request, link, unexcused), rules.may_take(request, link, order_name)
   proved require request.orders.get(order_name) is some(order)
     and can_excuse(request, link, unexcused, order)
 

@@ -187,6 +187,16 @@ fn Request.validate_agreements(self) fails Problem {
 
   var holders = Map<Text, Text>()
   for name, link in @links {
+    invariant every held, holder in holders {
+      not _rest.has(holder) and rules.is_agreed_for(self, holder, held)
+    }
+
+    invariant every seen, passed in @links {
+      if not _rest.has(seen) and passed.agreed_waiver is some(held) {
+        rules.can_be_agreed(self, passed, held) and holders.get(held) == seen
+      }
+    }
+
     agreed = link.agreed_waiver else continue
     order = @orders.get(agreed) else fail Problem.unknown_agreed_order(name, agreed)
     if order.spent { fail Problem.agreed_order_spent(name, agreed) }

@@ -162,6 +162,35 @@ pub spec fn is_valid_plan(request: Request, exits: [Exit]) -> Bool {
   retires_every_link(request, exits) and uses_each_order_once(exits)
 }
 
+// No given notice moves. No link is excused by a spent order, or by one that's agreed for another.
+pub spec fn keeps_what_is_recorded(request: Request, exits: [Exit]) -> Bool {
+  every at, link in request.links.entry_list() {
+    exit = exits[at]
+    (if link.value.notice is some(notice) {
+      exit.notice_on == notice.given_on and exit.last_day == notice.last_day
+    } else {
+      true
+    })
+      and if exit.excused_by is some(name) {
+        request.orders.get(name) is some(order)
+          and not order.spent
+          and every other_name, other in request.links {
+            other.agreed_waiver != name or other_name == exit.link
+          }
+      } else {
+        true
+      }
+  }
+}
+
+pub spec fn gives_full_notice(request: Request, exits: [Exit]) -> Bool {
+  every at, link in request.links.values() {
+    notice_on = epoch_day(exits[at].notice_on)
+    notice_on + link.notice_days <= epoch_day(exits[at].last_day)
+      and (link.notice is not none or notice_on >= epoch_day(request.today))
+  }
+}
+
 pub spec fn uses_no_waivers(exits: [Exit]) -> Bool {
   every exit in exits { exit.excused_by is none }
 }
@@ -235,21 +264,24 @@ pub spec fn notice_is_sound(request: Request, link: Link) -> Bool {
     and is_safe_end(request, link, epoch_day(notice.last_day))
 }
 
-// Each agreed order is listed, unspent, with its link's carrier, and agreed for that link alone.
+// Each agreed order suits its link, and is agreed for that link alone.
 pub spec fn agreements_are_sound(request: Request) -> Bool {
   every name, link in request.links {
     if link.agreed_waiver is some(agreed) {
-      request.orders.get(agreed) is some(order)
-        and not order.spent
-        and order.carrier == link.carrier
-        and every other_name, other in request.links {
-          other_name == name or other.agreed_waiver != agreed
-        }
+      can_be_agreed(request, link, agreed) and every other_name, other in request.links {
+        other_name == name or other.agreed_waiver != agreed
+      }
     }
   }
 }
 
-spec fn is_agreed_for(request: Request, link_name: Text, order_name: Text) -> Bool {
+pub spec fn can_be_agreed(request: Request, link: Link, order_name: Text) -> Bool {
+  request.orders.get(order_name) is some(order)
+    and not order.spent
+    and order.carrier == link.carrier
+}
+
+pub spec fn is_agreed_for(request: Request, link_name: Text, order_name: Text) -> Bool {
   request.links.get(link_name) is some(link) and link.agreed_waiver == order_name
 }
 

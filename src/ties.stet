@@ -93,6 +93,7 @@ fn sooner_exit(
     invariant if soonest is some(found) {
       last_day < epoch_day(exit.last_day)
         and is_available(found, exit, used)
+        and rules.may_take(request, link, found)
         and request.orders.get(found) is some(best)
         and rules.excuses(request, link, best, last_day)
     } else {
@@ -100,9 +101,12 @@ fn sooner_exit(
     }
 
     invariant soonest is not none or every seen, passed in request.orders {
-      _rest.has(seen) or not is_available(seen, exit, used) or every day: DayNumber {
-        if earliest <= day < last_day { not rules.excuses(request, link, passed, day) }
-      }
+      _rest.has(seen)
+        or not is_available(seen, exit, used)
+        or not rules.may_take(request, link, seen)
+        or every day: DayNumber {
+          if earliest <= day < last_day { not rules.excuses(request, link, passed, day) }
+        }
     }
 
     if used.has(name) and exit.excused_by != name { continue }

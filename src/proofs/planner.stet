@@ -51,7 +51,11 @@ spec fn is_savings_table(request: Request, unexcused: [Exit], savings: [List<Gai
     and (every row in savings { row.size == request.orders.size })
     and every at, link in request.links.entry_list() {
       every column, order in request.orders.entry_list() {
-        is_best_saving(request, link.value, unexcused[at], order.value, savings[at][column])
+        if rules.may_take(request, link.value, order.key) {
+          is_best_saving(request, link.value, unexcused[at], order.value, savings[at][column])
+        } else {
+          savings[at][column] == 0
+        }
       }
     }
 }
@@ -146,6 +150,13 @@ proof fn rents_include_double_running(request: Request, all: [Exit]) {
     time.epoch_day_round_trip(exit.last_day)
     exits.double_running_is_within_rent(request, link, exit.excused_by, epoch_day(exit.last_day))
   }
+}
+
+proof fn valid_plan_keeps_the_record(request: Request, all: [Exit]) {
+  require rules.agreements_are_sound(request), rules.retires_every_link(request, all)
+
+  claim rules.keeps_what_is_recorded(request, all)
+  claim rules.gives_full_notice(request, all)
 }
 
 proof fn waiting_never_pays(request: Request, link: Link, unexcused: Exit, other: Exit) {
