@@ -130,7 +130,8 @@ pub proof fn double_running_is_within_rent(
 ) {
   decreases max(last_day - epoch_day(request.today), 0)
 
-  claim rules.double_running_cents(request, link, excused_by, last_day)
+  claim 0
+    <= rules.double_running_cents(request, link, excused_by, last_day)
     <= billing.rent_cents(link.monthly_charge, epoch_day(request.today), last_day)
 
   if last_day > epoch_day(request.today) {

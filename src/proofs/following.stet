@@ -1,0 +1,161 @@
+// Why planning again changes no cost. The first plan's dates and pairing are still open later, and
+// any that are open later were open at first. Either way, the two costs differ by the rent for the
+// days between, and each plan is the cheapest for its request.
+part of following
+
+// The exit with the same dates and order, as `request` would state it.
+spec fn restated_exit(request: Request, link: Link, exit: Exit) -> Exit {
+  opaque
+
+  claim result.link == exit.link and result.excused_by == exit.excused_by
+
+  last_day = epoch_day(exit.last_day)
+  Exit {
+    ..exit,
+    notice_given: link.notice is not none,
+    agreed_waiver: link.agreed_waiver,
+    rent: as_charge(rules.rent_to(request, link, last_day)),
+    double_running: as_charge(rules.double_running_cents(request, link, exit.excused_by, last_day)),
+  }
+}
+
+// A spec function needs a value for every input, though no rent is outside this range.
+spec fn as_charge(cents: Int) -> Charge {
+  if 0 <= cents <= 12_000_000_000_000_000 { Money.units(cents) } else { 0 }
+}
+
+spec fn restated(request: Request, all: [Exit]) -> [Exit] {
+  require all.size == request.links.size
+
+  range_list(0, all.size).map(at => restated_exit(request, link_at(request, at), all[at]))
+}
+
+proof fn amounts_fit(request: Request, link: Link, exit: Exit) {
+  spec last_day = epoch_day(exit.last_day)
+
+  claim 0
+    <= rules.double_running_cents(request, link, exit.excused_by, last_day)
+    <= rules.rent_to(request, link, last_day)
+    <= 12_000_000_000_000_000
+
+  time.epoch_day_round_trip(exit.last_day)
+  time.epoch_day_round_trip(request.today)
+  exits.double_running_is_within_rent(request, link, exit.excused_by, last_day)
+}
+
+// A link's waiver is recorded for no other link, so the link may still take it.
+proof fn order_stays_open(request: Request, followed: [Exit], later: Request, at: Int, name: Text) {
+  require is_valid_plan(request, followed), follows(request, followed, later)
+  require 0 <= at < followed.size, followed[at].excused_by == name
+
+  claim rules.may_take(later, link_at(later, at), name)
+}
+
+// No agreement is dropped, so a link may take no order that it couldn't at first.
+proof fn later_order_was_open(
+  request: Request,
+  followed: [Exit],
+  later: Request,
+  at: Int,
+  name: Text,
+) {
+  require is_valid_plan(request, followed), follows(request, followed, later)
+  require 0 <= at < followed.size, rules.may_take(later, link_at(later, at), name)
+
+  claim rules.may_take(request, link_at(request, at), name)
+}
+
+proof fn record_is_sound(request: Request, followed: [Exit], later: Request) {
+  require rules.is_well_formed(request),
+    is_valid_plan(request, followed),
+    follows(request, followed, later)
+
+  claim rules.is_well_formed(later)
+}
+
+proof fn plan_stays_open(request: Request, followed: [Exit], later: Request) {
+  require is_valid_plan(request, followed), follows(request, followed, later)
+
+  spec again = restated(later, followed)
+
+  claim is_valid_plan(later, again)
+  claim total_cents(again) == total_cents(followed) - rent_paid(request, followed, later.today)
+
+  prove every at in 0..followed.size {
+    is_valid_exit(later, link_at(later, at), again[at])
+      and cost_cents(again[at])
+        == cost_cents(followed[at])
+          - rent_paid_for(request, link_at(request, at), followed[at], later.today)
+  } by {
+    if followed[at].excused_by is some(name) {
+      order_stays_open(request, followed, later, at, name)
+    }
+
+    exit_stays_open(request, link_at(request, at), followed[at], later, link_at(later, at))
+  }
+}
+
+proof fn exit_stays_open(request: Request, link: Link, exit: Exit, later: Request, recorded: Link) {
+  require has_same_terms(request, later), epoch_day(later.today) >= epoch_day(request.today)
+  require is_valid_exit(request, link, exit), records(link, exit, later.today, recorded)
+  require if exit.excused_by is some(name) { rules.may_take(later, recorded, name) }
+
+  spec again = restated_exit(later, recorded, exit)
+
+  claim is_valid_exit(later, recorded, again)
+  claim cost_cents(again) == cost_cents(exit) - rent_paid_for(request, link, exit, later.today)
+
+  amounts_fit(later, recorded, exit)
+}
+
+proof fn later_plan_was_open(request: Request, followed: [Exit], later: Request, other: [Exit]) {
+  require is_valid_plan(request, followed),
+    follows(request, followed, later),
+    is_valid_plan(later, other)
+
+  spec before = restated(request, other)
+
+  claim is_valid_plan(request, before)
+  claim total_cents(other) == total_cents(before) - rent_paid(request, followed, later.today)
+
+  prove every at in 0..followed.size {
+    is_valid_exit(request, link_at(request, at), before[at])
+      and cost_cents(other[at])
+        == cost_cents(before[at])
+          - rent_paid_for(request, link_at(request, at), followed[at], later.today)
+  } by {
+    if other[at].excused_by is some(name) {
+      later_order_was_open(request, followed, later, at, name)
+    }
+
+    later_exit_was_open(
+      request,
+      link_at(request, at),
+      followed[at],
+      later,
+      link_at(later, at),
+      other[at],
+    )
+  }
+}
+
+proof fn later_exit_was_open(
+  request: Request,
+  link: Link,
+  exit: Exit,
+  later: Request,
+  recorded: Link,
+  other: Exit,
+) {
+  require has_same_terms(request, later), epoch_day(later.today) >= epoch_day(request.today)
+  require is_valid_exit(request, link, exit), records(link, exit, later.today, recorded)
+  require is_valid_exit(later, recorded, other)
+  require if other.excused_by is some(name) { rules.may_take(request, link, name) }
+
+  spec before = restated_exit(request, link, other)
+
+  claim is_valid_exit(request, link, before)
+  claim cost_cents(other) == cost_cents(before) - rent_paid_for(request, link, exit, later.today)
+
+  amounts_fit(request, link, other)
+}
