@@ -1,0 +1,50 @@
+#!/bin/sh
+# Plans 1,200 links, follows that plan for six months, and plans again.
+set -eu
+
+# Prints the request on the day $1, with each notice in the report $2 that's due by then, and that
+# link's waiver. There are 900 orders, in four waves, and every link ends on a month's last day.
+request() {
+  awk -v today="$1" '
+    /^L[0-9]/ && $2 <= today {
+      done[$1] = sprintf("\"notice\": {\"given_on\": \"%s\", \"last_day\": \"%s\"},", $2, $3)
+      if ($4 != "-") done[$1] = done[$1] sprintf("\"agreed_waiver\": \"%s\",", $4)
+    }
+
+    END {
+      printf "{\"today\": \"%s\", \"overlap_days\": 30,", today
+      printf "\"carriers\": {\"A\": {\"waiver\": {\"min_value_percent\": 100}}}, \"links\": {"
+      for (i = 0; i < 1200; i++) {
+        printf "%s\"L%d\": {%s \"carrier\": \"A\",", (i > 0 ? "," : ""), i, done["L" i]
+        printf "\"monthly_charge\": %d, \"term_end\": \"2029-04-30\",", 2000 + i
+        printf "\"notice_days\": 80, \"replaced_by\": [\"N%d\"]}\n", i % 900
+      }
+
+      printf "}, \"orders\": {"
+      split("04 06 09 11", months)
+      for (i = 0; i < 900; i++) {
+        printf "%s\"N%d\": {\"carrier\": \"A\", \"value\": 100000,", (i > 0 ? "," : ""), i
+        printf "\"live_on\": \"2027-%s-01\"}\n", months[1 + i % 4]
+      }
+
+      print "}}"
+    }' "$2"
+}
+
+request 2027-01-31 /dev/null | "$PROGRAM" > first.txt
+request 2027-07-31 first.txt | "$PROGRAM" > again.txt
+
+# The three waves that are under notice keep their dates and their orders.
+awk '/^L[0-9]/ && $2 <= "2027-07-31" { print $1, $2, $3, $4 }' first.txt > due
+awk '$3 == "(given)" { print $1, $2, $4, $5 }' again.txt | diff due -
+[ "$(wc -l < due)" -eq 900 ]
+
+# The cost falls by the rent from February through July.
+tr -d , < first.txt | awk '
+  /^L[0-9]/ {
+    last_month = substr($3, 6, 2) + 0
+    paid += (2000 + substr($1, 2)) * ((last_month < 7 ? last_month : 7) - 1)
+  }
+
+  /^This plan/ { printf "%.2f\n", $NF - paid }' > expected
+tr -d , < again.txt | awk '/^This plan/ { print $NF }' | diff expected -
