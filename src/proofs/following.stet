@@ -38,8 +38,6 @@ proof fn amounts_fit(request: Request, link: Link, exit: Exit) {
     <= rules.rent_to(request, link, last_day)
     <= 12_000_000_000_000_000
 
-  time.epoch_day_round_trip(exit.last_day)
-  time.epoch_day_round_trip(request.today)
   exits.double_running_is_within_rent(request, link, exit.excused_by, last_day)
 }
 
@@ -87,6 +85,7 @@ proof fn plan_stays_open(request: Request, followed: [Exit], later: Request) {
         == cost_cents(followed[at])
           - rent_paid_for(request, link_at(request, at), followed[at], later.today)
   } by {
+    // This is why a waiver is recorded with its notice: a link that has ended takes no new one.
     if followed[at].excused_by is some(name) {
       order_stays_open(request, followed, later, at, name)
     }
