@@ -151,23 +151,20 @@ pub fn Request.validate(self) fails Problem {
     if not @carriers.has(order.carrier) { fail Problem.unknown_order_carrier(name, order.carrier) }
   }
 
-  for name, link in @links {
-    if not @carriers.has(link.carrier) { fail Problem.unknown_link_carrier(name, link.carrier) }
-    for order in link.replaced_by {
-      if not @orders.has(order) { fail Problem.unknown_replacement(name, order) }
-    }
-
-    @validate_notice(name, link)
-  }
-
+  for name, link in @links { @validate_link(name, link) }
   @validate_agreements()
 }
 
-fn Request.validate_notice(self, name: Text, link: Link) fails Problem {
-  proved require @links.get(name) == link, rules.names_are_listed(self, link)
+fn Request.validate_link(self, name: Text, link: Link) fails Problem {
+  proved require @links.get(name) == link
 
-  claim succeeds == rules.notice_is_sound(self, link)
+  claim succeeds == (rules.names_are_listed(self, link) and rules.notice_is_sound(self, link))
   claim if fails problem { rules.has_problem(self, problem) }
+
+  if not @carriers.has(link.carrier) { fail Problem.unknown_link_carrier(name, link.carrier) }
+  for order in link.replaced_by {
+    if not @orders.has(order) { fail Problem.unknown_replacement(name, order) }
+  }
 
   notice = link.notice else return
   if notice.given_on > @today { fail Problem.notice_after_today(name) }
