@@ -290,7 +290,7 @@ pub spec fn is_first_safe_end(request: Request, link: Link, last_day: Int) -> Bo
 }
 
 pub spec fn can_ever_end(request: Request, link: Link) -> Bool {
-  any day: DayNumber { may_end(request, link, day) }
+  any day: DayNumber { is_safe_end(request, link, day) }
 }
 
 // Some plan with no waivers keeps the rules, and its cost fits in 64 bits of cents.
