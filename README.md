@@ -63,11 +63,15 @@ decimal places. Fields in brackets are optional, and unknown ones are refused.
 | | [`exit_fee_percent`] | The fee, as a share of the remaining commitment, from 0 to the default of 100. |
 | | [`overlap_days`] | An overlap for this link alone. |
 | | [`needed_until`] | The link runs at least through this day. |
+| | [`notice`] | Notice that you've already given. |
+| | [`agreed_waiver`] | The order that the carrier has agreed to take for this link. |
+| a notice | `given_on`, `last_day` | They're at least `notice_days` apart, and `given_on` isn't after `today`. |
 | an order | `carrier`, `value`, `live_on` | Its value is all that it commits to the carrier. |
+| | [`spent`] | It was used on a link that's no longer listed. The default is false. |
 
-**Every order that you list is taken to be new and unspent.** It can excuse a link however long ago
-it went live, unless the carrier's dates rule it out. That includes an order that's only listed
-because a link is replaced by it. So check that none has already been used for a waiver.
+**An order is taken to be free unless it's marked `spent`, or agreed for a link.** It can excuse a
+link however long ago it went live, unless the carrier's dates rule it out. That includes an order
+that's only listed because a link is replaced by it.
 
 Rent is counted from the day after `today` through a link's last day. Part of a calendar month is
 charged by the day, and a fee is rounded to the nearest cent, with a half going up. Double-running
@@ -78,19 +82,54 @@ On one core, 300 links and 300 orders with one carrier took 0.04 s, and 2,000 of
 s. 10,000 of each across 20 carriers took 26 s and 800 MB. Memory is 8 bytes for each pair of a link
 and an order, even from different carriers, so 20,000 of each take 3 GB.
 
+## Planning again
+
+Move `today` on, and record what you've done in each link:
+
+```json
+"notice": { "given_on": "2027-04-01", "last_day": "2027-06-30" },
+"agreed_waiver": "GVA-MIL-400G"
+```
+
+- **A notice** keeps both of its dates, even if another day would be cheaper. With no agreed waiver,
+  the link competes for any free order that can excuse it on its last day. Once that day is before
+  `today`, it has no rent and takes no new waiver, so record its waiver by then, or its fee counts.
+- **An agreed waiver** needs no notice. The link takes no other order, and no other link takes that
+  one, even if it goes unused. The carrier's conditions and the overlap still apply, and the waiver
+  has to save a cent. Otherwise the link pays its fee.
+- **A spent order** excuses nothing, but still counts as a replacement, for overlap and
+  double-running. When you drop an excused link from the request, mark its order as spent.
+
+The plan without waivers keeps your notices too, and charges every fee, even where a waiver is agreed.
+
+The report shows `2027-04-01 (given)`, and `N0 (agreed)` or `- (N0 agreed, not used)`. An `Exit` has
+`notice_given` and `agreed_waiver`, which the JSON leaves out where they don't apply.
+
+A notice is refused if its last day is too soon for `notice_days`, `needed_until` or an overlap, as
+it can be after a delivery slips. The refusal gives the earliest last day that meets them all, for
+you to ask of the carrier. An agreed order has to be listed, unspent, with the link's carrier and
+agreed for just one link.
+
 ## What's proved, checked and tested
 
 [src/rules.stet](src/rules.stet) states the rules, and [src/planner.stet](src/planner.stet) claims them.
+[src/following.stet](src/following.stet) has the claims about planning again.
 
 **Proved of every request:**
 - Planning comes to an end, and doesn't panic.
 - The request gets a plan if, and only if, it's sound: every name is listed, no waiver's period is
-  empty, and its links can all be retired without waivers by 9999-12-31, for a cost that fits in 64
-  bits of cents.
+  empty, every notice and agreed order meets the conditions above, and its links can all be retired
+  without waivers by 9999-12-31, for a cost that fits in 64 bits of cents.
 - A refusal names a mistake that the request really has, in the link, order or carrier that it names.
+  A last day that it gives is the earliest that meets the notice period, `needed_until` and every
+  overlap.
 
 **Proved of every plan:**
-- Every link is in it once, with its full notice, and no notice date is before `today`.
+- Every link is in it once, with its full notice, and only a given notice is dated before `today`.
+- A given notice keeps both of its dates. Each exit says whether its notice is given, and repeats its
+  link's agreed waiver.
+- A spent order excuses nothing, and an order that's agreed for one link excuses no other. A link
+  that has an agreed waiver, or whose last day is past, is only ever excused by its agreed order.
 - No link ends while it's needed, or before its overlap is complete with each order that takes its
   traffic or excuses its fee.
 - Each order excuses at most one link.
@@ -98,14 +137,20 @@ and an order, even from different carriers, so 20,000 of each take 3 GB.
   dates, and only if that saves at least a cent. Otherwise the contract's fee is charged.
 - The plan never costs more than using no waivers. Its fees are never higher than if each link ended
   as soon as it may, with no waivers.
-- No plan that keeps the rules is cheaper, whatever its dates and its pairing.
-- No plan that keeps the rules and costs the same has fewer borrowed waivers.
+- No plan that keeps these rules is cheaper, whatever its dates and its pairing.
+- No plan that keeps these rules and costs the same has fewer borrowed waivers.
 - Ending any one link sooner would break a rule or cost more, whether it paid its fee, kept its
   order or took an unused one.
 - A link's double-running cost is its rent for just those days on which a replacement, or the
   excusing order, is live too. It's never more than the link's rent.
 - The totals add up to the cent. The saving is measured against the cheapest plan with no waivers,
   in which each link ends as soon as it may.
+
+**Proved of planning again:** say that you follow a plan, record each notice that has fallen due along
+with that link's waiver, and change nothing else but `today`. Then none of those notices or waivers
+is refused, and the new plan's cost is the old cost less the rent for the days between, to the cent.
+Links with no notice yet may still get another pairing that costs the same, and the new cost without
+waivers still has to fit in 64 bits.
 
 **Proved of rent:** a whole calendar month costs exactly the monthly charge, any run of days in a
 month is less than a cent from its exact share, and splitting a period gains and loses no cent.
@@ -119,5 +164,5 @@ reported, or which plan is chosen of several with the same cost and as many borr
 The first is for the least cost, and the second for the fewest borrowed waivers at that cost.
 
 **Only tested:** reading a request from JSON, the report, the text of the JSON and of each refusal,
-the exit codes, and which days of a month get its odd cents. Two tests compare whole plans with a
-slow model that tries every date and pairing.
+the exit codes, and which days of a month get its odd cents. Three tests compare whole plans with
+a slow model that tries every date and pairing.
