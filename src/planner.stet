@@ -164,13 +164,19 @@ fn savings_table(request: Request, unexcused: [Exit]) -> List<List<Gain>> {
   claim is_savings_table(request, unexcused, result)
 
   links = request.links.values()
-  orders = request.orders.entry_list()
   agreed = waivers.agreed_orders(request)
-  is_agreed = orders.map(order => agreed.has(order.key))
-  List.filled_by(links.size, at => List.filled_by(orders.size, column => {
-    if not waivers.may_take(request, links[at], orders[column].key, is_agreed[column]) { return 0 }
-    saving(request, links[at], unexcused[at], orders[column].value)
-  }))
+  orders = request.orders.entry_list().map(order => (order.key, order.value, agreed.has(order.key)))
+  List.filled_by(links.size, at => {
+    link = links[at]
+    exit = unexcused[at]
+    orders.map(((name, order, is_agreed)) => {
+      if waivers.may_take(request, link, name, is_agreed) {
+        saving(request, link, exit, order)
+      } else {
+        0
+      }
+    })
+  })
 }
 
 // The cents that the order would save on the link, after any rent that's paid to wait for it. This
