@@ -1,7 +1,10 @@
 # Notes
 
 ## Open questions about the spec
-None.
+- What if `today` is a Saturday or a Sunday, and a `weekdays_only` carrier's notice would fall on that
+  same weekend? The ticket says to date it on the Friday before and leave the last day alone, but that
+  Friday is past, which rule 6 forbids. So the notice is dated Monday at the soonest, and the link ends
+  no sooner than `notice_days` after that. This can add a day or two of rent, or miss a waiver's dates.
 
 ## Rules that must always hold
 1. Each new order excuses at most one old link.
@@ -22,6 +25,8 @@ None.
 12. If a planner follows a plan, records each notice as it falls due along with that link's waiver,
     and plans again later with nothing else changed, the cost is the old cost less the rent for the
     days between, to the cent.
+13. The plan never says to give a `weekdays_only` carrier notice on a Saturday or a Sunday.
+14. Weekends play no part in a request in which no carrier is marked `weekdays_only`.
 
 ## Other rules
 - A waiver is used only if it saves at least a cent. There's no other least saving, and no longest
@@ -43,7 +48,10 @@ None.
 - Where pairings cost the same and borrow as many waivers, the same request, listed in the same
   order, always gets the same one.
 - A link that runs past its term goes on at the same charge with no fee, and still needs notice.
-- Days are calendar days, so notice can fall due on a weekend.
+- Days are calendar days, so a last day can fall on a weekend. So can a notice, unless the link's own
+  carrier is `weekdays_only`. Then it's dated on the Friday before, for the same last day.
+- A notice that was given on a weekend counts from that day, even with a `weekdays_only` carrier, and
+  so does the earliest last day in its refusal.
 - A wrong, missing or repeated field in the JSON is reported with the name of its link, order or
   carrier.
 - A name has to be spelled the same way everywhere, including its capitals.
