@@ -10,6 +10,35 @@ pub fn overlap_end(request: Request, link: Link, order: Order) -> Int {
   order.live_on.day_number() + (link.overlap_days else request.overlap_days) - 1
 }
 
+const friday = 5
+
+// The link's carrier takes no notice on this day.
+fn is_closed_on(request: Request, link: Link, day: Date) -> Bool {
+  proved require request.carriers.has(link.carrier)
+
+  request.carriers[link.carrier].weekdays_only and day.weekday() > friday
+}
+
+// The first day from which the link's notice can run. If its carrier is closed today, that's
+// Monday, since the Friday before is past.
+fn first_notice_day(request: Request, link: Link) -> Int {
+  proved require request.carriers.has(link.carrier)
+
+  if link.notice is some(notice) { return notice.given_on.day_number() }
+  today = request.today
+  today.day_number() + if is_closed_on(request, link, today) { 8 - today.weekday() } else { 0 }
+}
+
+// The day on which notice was given, or else the latest on which it can be.
+fn notice_date(request: Request, link: Link, last_day: DayNumber) -> Date {
+  proved require request.carriers.has(link.carrier), rules.may_end(request, link, last_day)
+
+  if link.notice is some(notice) { return notice.given_on }
+  due = Date.from_day_number(last_day - link.notice_days)
+  if not is_closed_on(request, link, due) { return due }
+  Date.from_day_number(due.day_number() - (due.weekday() - friday))
+}
+
 // Returns the first day on which the link may end, or none if that's past the calendar's end.
 pub fn earliest_end(request: Request, link: Link) -> DayNumber? {
   proved require rules.names_are_listed(request, link), rules.notice_is_sound(request, link)
@@ -35,7 +64,7 @@ pub fn first_safe_end(request: Request, link: Link) -> DayNumber? {
     rules.is_safe_end(request, link, day) == (result is some(earliest) and earliest <= day)
   }
 
-  var earliest = (link.notice?.given_on else request.today).day_number() + link.notice_days
+  var earliest = first_notice_day(request, link) + link.notice_days
   if link.needed_until is some(needed) { earliest = max(earliest, needed.day_number()) }
   for name in link.replaced_by {
     earliest = max(earliest, overlap_end(request, link, request.orders[name]))
@@ -148,7 +177,7 @@ pub fn exit_on(
   last_day: DayNumber,
   excused_by: Text?,
 ) -> Exit {
-  proved require rules.may_end(request, link, last_day)
+  proved require request.carriers.has(link.carrier), rules.may_end(request, link, last_day)
   proved require if excused_by is some(order_name) {
     request.orders.get(order_name) is some(order)
       and rules.may_take(request, link, order_name)
@@ -163,7 +192,7 @@ pub fn exit_on(
 
   Exit {
     link: name,
-    notice_on: link.notice?.given_on else Date.from_day_number(last_day - link.notice_days),
+    notice_on: notice_date(request, link, last_day),
     notice_given: link.notice is not none,
     last_day: Date.from_day_number(last_day),
     excused_by,

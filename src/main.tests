@@ -104,6 +104,35 @@ test "a mistake in the request exits with 1, and says where it is" with scenario
   })
 }
 
+test "weekdays_only moves the example's notice from a Saturday, unless it's false" with scenarios {
+  marked = example.replace(`"Nordfiber": {}`, `"Nordfiber": {"weekdays_only": true}`)
+  with_tool(() => {
+    expect run_command("", input: marked.replace("true", "false")).stdout == example_report
+    expect run_command("", input: marked).stdout
+      .lines()[2]
+      .starts_with("HAM-CPH-10G   2027-04-30  ")
+    expect run_command("--json", input: marked).stdout == example_plan.replace(
+      "HAM-CPH-10G\",\n      \"notice_on\": \"2027-05-01",
+      "HAM-CPH-10G\",\n      \"notice_on\": \"2027-04-30",
+    )
+  })
+}
+
+test "a weekdays_only that isn't true or false exits with 1, and names its carrier" with scenarios {
+  (value, reason) = each(
+    (`"yes"`, "must be true or false"),
+    (`"true"`, "must be true or false"),
+    ("1", "must be true or false"),
+    ("[]", "must be true or false"),
+    ("null", "is null"),
+  )
+  input = example.replace(`"Nordfiber": {}`, "\"Nordfiber\": \{\"weekdays_only\": {value}}")
+  with_tool(() => {
+    expect run_command("", input: input)
+      == refusal(1, "\"carriers.Nordfiber.weekdays_only\": {reason}")
+  })
+}
+
 test "a name can't add a line to a refusal, or control the terminal" with scenarios {
   input = example.replace(": 75", ": 175").replace("MIL-VIE-100G", `MIL\n\u001b[2J`)
   with_tool(() => {

@@ -7,7 +7,7 @@ import ./request { Problem }
 // How one link is retired.
 pub data Exit {
   link: Text,
-  // Notice that's given on this day ends the link on its last day.
+  // The day on which to give notice for the last day. It may be more than `notice_days` before it.
   notice_on: Date,
   // The request says that this notice has been given, so there's no need to give it again.
   notice_given: Bool = false,

@@ -23,7 +23,11 @@ pub data Waiver {
   valid_until: Date? = none,
 }
 
-pub data Carrier { waiver: Waiver? = none }
+pub data Carrier {
+  waiver: Waiver? = none,
+  // It takes notice only from Monday to Friday. Public holidays aren't covered.
+  weekdays_only: Bool = false,
+}
 
 // Notice that the carrier has already had. Its dates may be more than `notice_days` apart.
 pub data Notice { given_on: Date, last_day: Date }
