@@ -31,6 +31,9 @@ fn is_waived(request: Request, link: Link, order: Order, last_day: Date, remaini
     )
 }
 
+// The model's first day is a Monday.
+const weekends: List<Date> = days.filter(day => time.days_between(days[0], day) % 7 >= 5)
+
 // Returns none if the link can't end in this way.
 fn model_exit(request: Request, name: Str, last_day: Date, excused_by: Text?) -> Exit? {
   link = request.links[name]
@@ -38,8 +41,12 @@ fn model_exit(request: Request, name: Str, last_day: Date, excused_by: Text?) ->
   if link.notice is some(notice) {
     if last_day != notice.last_day or notice_on < notice.given_on { return none }
     notice_on = notice.given_on
-  } else if notice_on < request.today {
-    return none
+  } else {
+    while request.carriers[link.carrier].weekdays_only and weekends.has(notice_on) {
+      notice_on = try notice_on.plus_days(-1)
+    }
+
+    if notice_on < request.today { return none }
   }
 
   if last_day < (link.needed_until else last_day) { return none }
@@ -294,6 +301,38 @@ test "part-way through a migration, the plan is still the model's" {
   expect plans_that_save >= 80 and kinds_of_exit.size == 11
 }
 
+fn mark_some_carriers(edit rng: Rng, edit request: Request) {
+  for _, edit carrier in request.carriers { carrier.weekdays_only = rng.below(3) > 0 }
+}
+
+test "where carriers take notice only on weekdays, the plan is still the model's" {
+  scale = each(2, 10, 1_000_000)
+  var rng = random.new(scale), moved_to_friday = 0, moved_to_monday = 0
+  for _ in 0..300 {
+    var request = if rng.below(2) == 0 {
+      random_request(edit rng, scale)
+    } else {
+      request_under_way(edit rng, scale)
+    }
+
+    unmarked = planner.plan(request)
+    mark_some_carriers(edit rng, edit request)
+    for at, exit in plan_as_modeled(request).exits {
+      before = unmarked.exits[at]
+      if weekends.has(request.today) {
+        if exit.notice_on > before.notice_on { moved_to_monday += 1 }
+      } else {
+        // On a weekday, the marks change nothing but notice dates.
+        expect exit == Exit { ..before, notice_on: exit.notice_on }
+        if exit.notice_on < before.notice_on { moved_to_friday += 1 }
+      }
+    }
+  }
+
+  // The requests would show little if notices seldom fell on a weekend.
+  expect moved_to_friday >= 20 and moved_to_monday >= 20
+}
+
 // The request of a planner who has followed the plan up to `today`.
 fn after_following(take request: Request, chosen: Plan, today: Date) -> Request {
   request.today = today
@@ -308,6 +347,7 @@ fn after_following(take request: Request, chosen: Plan, today: Date) -> Request 
 
 test "each time that a plan is followed and made again, its cost falls by the rent between" {
   scale = each(2, 10, 1_000_000)
+  has_marks = each(false, true)
   var rng = random.new(scale)
   for _ in 0..100 {
     var request = if rng.below(2) == 0 {
@@ -316,6 +356,7 @@ test "each time that a plan is followed and made again, its cost falls by the re
       request_under_way(edit rng, scale)
     }
 
+    if has_marks { mark_some_carriers(edit rng, edit request) }
     var chosen = planner.plan(request)
     while request.today.plus_days(rng.below(20)) is some(today) and days.has(today) {
       paid = chosen.exits.sum(exit => {

@@ -173,8 +173,13 @@ fn refusal_of(request: Request) -> Problem? {
 }
 
 fn mistake_in_dates(request: Request, name: Str, link: Link) -> Problem? {
-  given_on = link.notice?.given_on else request.today
+  var given_on = link.notice?.given_on else request.today
   if given_on > request.today { return :notice_after_today(name) }
+  if link.notice is none and request.carriers[link.carrier].weekdays_only {
+    while given_on.weekday() is 6 | 7 {
+      given_on = given_on.plus_days(1) else return :past_the_calendar(name)
+    }
+  }
 
   served = given_on.plus_days(link.notice_days) else return :past_the_calendar(name)
   var earliest = max(served, link.needed_until else served)
@@ -205,6 +210,7 @@ test "any request is planned, unless its dates are impossible" (
     waiver,
   )
   request.today = today
+  request.carriers["A"].weekdays_only = each(false, true)
 
   // A generated name would hardly ever be listed, so the first link's agreement is for N0.
   if links.first()?.agreed_waiver is not none and orders.first()?.spent == false {
