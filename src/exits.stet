@@ -24,6 +24,10 @@ fn is_closed_on(request: Request, link: Link, day: Date) -> Bool {
 fn first_notice_day(request: Request, link: Link) -> Int {
   proved require request.carriers.has(link.carrier)
 
+  claim every day: DayNumber {
+    rules.has_time_for_notice(request, link, day) == (result + link.notice_days <= day)
+  }
+
   if link.notice is some(notice) { return notice.given_on.day_number() }
   today = request.today
   today.day_number() + if is_closed_on(request, link, today) { 8 - today.weekday() } else { 0 }
@@ -32,6 +36,12 @@ fn first_notice_day(request: Request, link: Link) -> Int {
 // The day on which notice was given, or else the latest on which it can be.
 fn notice_date(request: Request, link: Link, last_day: DayNumber) -> Date {
   proved require request.carriers.has(link.carrier), rules.may_end(request, link, last_day)
+
+  claim if link.notice is some(notice) {
+    result == notice.given_on
+  } else {
+    epoch_day(result) == rules.latest_notice_day(request, link, last_day)
+  }
 
   if link.notice is some(notice) { return notice.given_on }
   due = Date.from_day_number(last_day - link.notice_days)

@@ -32,6 +32,9 @@ pub fn plan(request: Request) -> Plan fails Problem {
   // Every carrier gets its full notice, and only a notice that's been given is in the past.
   claim if succeeds { rules.gives_full_notice(request, result.exits) }
 
+  // Nobody is told to give notice on a weekend to a carrier that doesn't take it then.
+  claim if succeeds { rules.suits_each_carrier(request, result.exits) }
+
   // Double-running is a part of the rent, and never more than it.
   claim if succeeds {
     every exit in result.exits { exit.double_running <= exit.rent }

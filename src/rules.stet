@@ -10,9 +10,33 @@ pub spec fn overlap_is_complete(request: Request, link: Link, order: Order, last
   last_day - epoch_day(order.live_on) + 1 >= (link.overlap_days else request.overlap_days)
 }
 
+// Day 0 is 1970-01-01, so day 2 is a Saturday and day 3 is a Sunday.
+spec fn is_weekend(day: Int) -> Bool { day.floor_mod(7) == 2 or day.floor_mod(7) == 3 }
+
+spec fn is_weekdays_only(request: Request, link: Link) -> Bool {
+  request.carriers.get(link.carrier) is some(carrier) and carrier.weekdays_only
+}
+
+// This is `notice_days` before the last day, or the Friday before that if the carrier is closed.
+pub spec fn latest_notice_day(request: Request, link: Link, last_day: Int) -> Int {
+  due = last_day - link.notice_days
+  if not (is_weekdays_only(request, link) and is_weekend(due)) { return due }
+  if is_weekend(due - 1) { due - 2 } else { due - 1 }
+}
+
+// A notice that's been given counts from its own day, even on a weekend. No other may be in the
+// past.
+pub spec fn has_time_for_notice(request: Request, link: Link, last_day: Int) -> Bool {
+  if link.notice is some(notice) {
+    last_day - link.notice_days >= epoch_day(notice.given_on)
+  } else {
+    latest_notice_day(request, link, last_day) >= epoch_day(request.today)
+  }
+}
+
 // There's time for notice, the link is no longer needed, and its traffic has had time to move.
 pub spec fn is_safe_end(request: Request, link: Link, last_day: Int) -> Bool {
-  last_day - link.notice_days >= epoch_day(link.notice?.given_on else request.today)
+  has_time_for_notice(request, link, last_day)
     and (if link.needed_until is some(needed) { last_day >= epoch_day(needed) } else { true })
     and every name in link.replaced_by {
       request.orders.get(name) is some(order)
@@ -110,12 +134,12 @@ pub spec fn double_running_cents(request: Request, link: Link, excused_by: Text?
 }
 
 // A notice that's been given keeps its date, and any other is given as late as it can be.
-pub spec fn states_its_notice(link: Link, exit: Exit) -> Bool {
+pub spec fn states_its_notice(request: Request, link: Link, exit: Exit) -> Bool {
   if link.notice is some(notice) {
     exit.notice_given and exit.notice_on == notice.given_on
   } else {
     not exit.notice_given
-      and epoch_day(exit.notice_on) + link.notice_days == epoch_day(exit.last_day)
+      and epoch_day(exit.notice_on) == latest_notice_day(request, link, epoch_day(exit.last_day))
   }
 }
 
@@ -123,7 +147,7 @@ pub spec fn states_its_notice(link: Link, exit: Exit) -> Bool {
 pub spec fn is_valid_exit(request: Request, link: Link, exit: Exit) -> Bool {
   last_day = epoch_day(exit.last_day)
   may_end(request, link, last_day)
-    and states_its_notice(link, exit)
+    and states_its_notice(request, link, exit)
     and exit.agreed_waiver == link.agreed_waiver
     and exit.rent.units == rent_cents(link.monthly_charge, epoch_day(request.today), last_day)
     and exit.double_running.units == double_running_cents(request, link, exit.excused_by, last_day)
@@ -188,6 +212,20 @@ pub spec fn gives_full_notice(request: Request, exits: [Exit]) -> Bool {
     notice_on = epoch_day(exits[at].notice_on)
     notice_on + link.notice_days <= epoch_day(exits[at].last_day)
       and (link.notice is not none or notice_on >= epoch_day(request.today))
+  }
+}
+
+// A notice that's still to be given is on a weekday if its carrier asks for that. Any other
+// carrier's is exactly `notice_days` before the last day, on whatever day of the week.
+pub spec fn suits_each_carrier(request: Request, exits: [Exit]) -> Bool {
+  every at, link in request.links.values() {
+    exit = exits[at]
+    exit.notice_given
+      or if is_weekdays_only(request, link) {
+        time.weekday_of(exit.notice_on) <= 5
+      } else {
+        epoch_day(exit.notice_on) + link.notice_days == epoch_day(exit.last_day)
+      }
   }
 }
 

@@ -157,6 +157,7 @@ proof fn valid_plan_keeps_the_record(request: Request, all: [Exit]) {
 
   claim rules.keeps_what_is_recorded(request, all)
   claim rules.gives_full_notice(request, all)
+  claim rules.suits_each_carrier(request, all)
 }
 
 proof fn waiting_never_pays(request: Request, link: Link, unexcused: Exit, other: Exit) {
