@@ -26,7 +26,8 @@
     and plans again later with nothing else changed, the cost is the old cost less the rent for the
     days between, to the cent.
 13. The plan never says to give a `weekdays_only` carrier notice on a Saturday or a Sunday.
-14. Weekends play no part in a request in which no carrier is marked `weekdays_only`.
+14. A request in which no carrier is marked `weekdays_only` gets exactly the output that it got
+    before carriers could be marked.
 
 ## Other rules
 - A waiver is used only if it saves at least a cent. There's no other least saving, and no longest

@@ -53,12 +53,13 @@ decimal places. Fields in brackets are optional, and unknown ones are refused.
 | the request | `today` | The first day on which notice can be given. |
 | | `overlap_days` | For how many days old and new links both run, counting the day when the new one goes live. |
 | a carrier | [`waiver`] | Its conditions. Without them it waives nothing. |
+| | [`weekdays_only`] | It takes notice only from Monday to Friday. The default is false. |
 | a waiver | `min_value_percent` | The least value of an order, as a share of the commitment that remains after the link's last day. |
 | | [`window_days`] | The link has to end at most this many days after the order goes live. |
 | | [`valid_from`], [`valid_until`] | The order has to go live, and the link has to end, on or between these days. |
 | a link | `carrier`, `monthly_charge` | The charge can be up to a billion, which keeps the arithmetic in 64 bits. |
 | | `term_end` | The last day that's committed. |
-| | `notice_days` | The days from giving notice to the link's last day. |
+| | `notice_days` | The least number of calendar days from giving notice to the link's last day. |
 | | `replaced_by` | The orders that take over its traffic, from any carrier. With `[]`, it may end as soon as notice allows. |
 | | [`exit_fee_percent`] | The fee, as a share of the remaining commitment, from 0 to the default of 100. |
 | | [`overlap_days`] | An overlap for this link alone. |
@@ -81,6 +82,18 @@ orders' own charges are the same in every plan, and are left out.
 On one core, 300 links and 300 orders with one carrier took 0.04 s, and 2,000 of each took up to 15
 s. 10,000 of each across 20 carriers took 26 s and 800 MB. Memory is 8 bytes for each pair of a link
 and an order, even from different carriers, so 20,000 of each take 3 GB.
+
+## Notice on a weekday
+
+If a carrier is marked `weekdays_only`, a notice that would fall on a Saturday or a Sunday is dated on
+the Friday before. The last day stays where it is, and may be any day of the week, so name it in your
+notice. **Public holidays aren't covered.**
+
+If `today` is a Saturday or a Sunday, that Friday may be past. Then the notice is dated Monday at the
+soonest, and the link ends at least `notice_days` after that. This can add a day or two of rent, or
+miss a waiver's dates.
+
+A notice that you've already given keeps its dates, even if it was given on a weekend.
 
 ## Planning again
 
@@ -126,6 +139,9 @@ agreed for just one link.
 
 **Proved of every plan:**
 - Every link is in it once, with its full notice, and only a given notice is dated before `today`.
+- A notice that's still to be given is dated exactly `notice_days` before the last day, unless that's
+  a Saturday or a Sunday and the carrier is `weekdays_only`. Then it's on the Friday before, so such
+  a carrier's is never on a weekend.
 - A given notice keeps both of its dates. Each exit says whether its notice is given, and repeats its
   link's agreed waiver.
 - A spent order excuses nothing, and an order that's agreed for one link excuses no other. A link
@@ -164,5 +180,5 @@ reported, or which plan is chosen of several with the same cost and as many borr
 The first is for the least cost, and the second for the fewest borrowed waivers at that cost.
 
 **Only tested:** reading a request from JSON, the report, the text of the JSON and of each refusal,
-the exit codes, and which days of a month get its odd cents. Three tests compare whole plans with
+the exit codes, and which days of a month get its odd cents. Four tests compare whole plans with
 a slow model that tries every date and pairing.
