@@ -118,10 +118,13 @@ The plan without waivers keeps your notices too, and charges every fee, even whe
 The report shows `2027-04-01 (given)`, and `N0 (agreed)` or `- (N0 agreed, not used)`. An `Exit` has
 `notice_given` and `agreed_waiver`, which the JSON leaves out where they don't apply.
 
-A notice is refused if its last day is too soon for `notice_days`, `needed_until` or an overlap, as
-it can be after a delivery slips. The refusal gives the earliest last day that meets them all, for
-you to ask of the carrier. An agreed order has to be listed, unspent, with the link's carrier and
-agreed for just one link.
+A notice is refused if its last day is too soon for `notice_days`, `needed_until` or the overlap with
+an order in `replaced_by`, as it can be after a delivery slips. The refusal gives the earliest last
+day that meets them all, for you to ask of the carrier. **That day may lose the link its waiver,** even
+an agreed one, so plan with it before you ask.
+
+An agreed order is refused unless it's listed, unspent, with the link's carrier and agreed for just
+one link.
 
 ## What's proved, checked and tested
 
@@ -130,24 +133,27 @@ agreed for just one link.
 
 **Proved of every request:**
 - Planning comes to an end, and doesn't panic.
-- The request gets a plan if, and only if, it's sound: every name is listed, no waiver's period is
-  empty, every notice and agreed order meets the conditions above, and its links can all be retired
-  without waivers by 9999-12-31, for a cost that fits in 64 bits of cents.
+- The request gets a plan unless it has one of these mistakes, and then it's always refused:
+  - A name isn't listed, or a waiver's `valid_until` is before its `valid_from`.
+  - A notice was given after `today`, or its last day is too soon.
+  - An agreed order is spent, is with another carrier or is agreed for two links.
+  - A link can't end by 9999-12-31, or the cost without waivers doesn't fit in 64 bits of cents.
 - A refusal names a mistake that the request really has, in the link, order or carrier that it names.
-  A last day that it gives is the earliest that meets the notice period, `needed_until` and every
-  overlap.
+- If a notice's last day is too soon, the refusal gives the earliest that meets `notice_days`,
+  `needed_until` and the overlap with each order in `replaced_by`. The overlap with an agreed order
+  from another route isn't counted, and nor are a waiver's conditions.
 
 **Proved of every plan:**
 - Every link is in it once, with its full notice, and only a given notice is dated before `today`.
-- A notice that's still to be given is dated exactly `notice_days` before the last day, unless that's
-  a Saturday or a Sunday and the carrier is `weekdays_only`. Then it's on the Friday before, so such
-  a carrier's is never on a weekend.
-- A given notice keeps both of its dates. Each exit says whether its notice is given, and repeats its
+- You're never told to give a `weekdays_only` carrier notice on a Saturday or a Sunday. A notice that
+  would fall then is dated on the Friday before, or if that's past, the link ends later. Any other
+  notice that's still to be given is dated exactly `notice_days` before the last day.
+- A given notice keeps both of its dates. The plan says which notices are given, and repeats each
   link's agreed waiver.
 - A spent order excuses nothing, and an order that's agreed for one link excuses no other. A link
   that has an agreed waiver, or whose last day is past, is only ever excused by its agreed order.
-- No link ends while it's needed, or before its overlap is complete with each order that takes its
-  traffic or excuses its fee.
+- No link ends before its `needed_until`, or before its overlap is complete with each order that takes
+  its traffic or excuses its fee. With an overlap of 0, it may end the day before they go live.
 - Each order excuses at most one link.
 - A fee is waived only for an order of enough value, from the same carrier, within the permitted
   dates, and only if that saves at least a cent. Otherwise the contract's fee is charged.
@@ -165,19 +171,25 @@ agreed for just one link.
 **Proved of planning again:** say that you follow a plan, record each notice that has fallen due along
 with that link's waiver, and change nothing else but `today`. Then none of those notices or waivers
 is refused, and the new plan's cost is the old cost less the rent for the days between, to the cent.
-Links with no notice yet may still get another pairing that costs the same, and the new cost without
-waivers still has to fit in 64 bits.
+Links with no notice yet may get other orders and dates, for the same total. The limit of 64 bits
+applies to the new request too.
 
 **Proved of rent:** a whole calendar month costs exactly the monthly charge, any run of days in a
 month is less than a cent from its exact share, and splitting a period gains and loses no cent.
 
-**Where the proofs stop.** They start at a `Request`, and end at a `Plan` or a `Problem`. They
-assume that memory doesn't run out, and that Stet's own library keeps its claims. Stet doesn't prove
-all of those for `sorted_by`. They don't say how long planning takes, which of several mistakes is
-reported, or which plan is chosen of several with the same cost and as many borrowed waivers.
+**Where the proofs stop:**
+- They start at a `Request`, and end at a `Plan` or a `Problem`.
+- They know only what you've recorded. An order that excused a link in an earlier plan can excuse
+  another in the next, unless you mark it as agreed or spent.
+- They count a notice from its own date, even on a public holiday, or if you gave it on a weekend to
+  a `weekdays_only` carrier. The carrier may count from a later day.
+- They assume that memory doesn't run out, and that Stet's own library keeps its claims. Stet doesn't
+  prove all of its claims about sorting.
+- They don't say how long planning takes, which of several mistakes is reported, or which plan you get
+  when several tie on both cost and borrowed waivers.
 
-**Checked on every call,** as well as proved: that each of the two searches found its best pairing.
-The first is for the least cost, and the second for the fewest borrowed waivers at that cost.
+**Checked on every call,** as well as proved: that the search for the cheapest pairing found it, and
+so did the search for the fewest borrowed waivers at that cost.
 
 **Only tested:** reading a request from JSON, the report, the text of the JSON and of each refusal,
 the exit codes, and which days of a month get its odd cents. Four tests compare whole plans with
