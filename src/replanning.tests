@@ -1,5 +1,6 @@
 // Planning again, with a request that records what's already done.
 import json
+import time { Date }
 import ./plan { Exit, Plan }
 import ./planner
 import ./report
@@ -24,8 +25,13 @@ const under_notice = Link { ..route, notice: notice("2027-03-31", "2027-04-30") 
 const agreed = Link { ..under_notice, agreed_waiver: "N0" }
 
 // The links are named R0, R1 and so on, and the orders N0 and SPARE.
-fn plan_of(links: [Link], orders: [Order] = [april_order], today: Str = "2027-04-15") -> Plan {
-  waiving = Carrier { waiver: Waiver { min_value_percent: 100 } }
+fn plan_of(
+  links: [Link],
+  orders: [Order] = [april_order],
+  today: Str = "2027-04-15",
+  valid_until: Date? = none,
+) -> Plan {
+  waiving = Carrier { waiver: Waiver { min_value_percent: 100, valid_until } }
   order_names: List<Text> = ["N0", "SPARE"]
   planner.plan(Request {
     today: date(today),
@@ -177,4 +183,89 @@ test "the JSON has a given notice and an agreed waiver, only where they apply" {
   expect printed.contains(`"notice_given":true,"last_day":"2027-04-30","agreed_waiver":"N0","rent"`)
   expect printed.contains(`{"link":"R1","notice_on":"2027-04-15","last_day":"2027-05-15","rent"`)
   expect json.decode_strict<Plan>(printed) == chosen
+}
+
+// Its own order, N0, is with a carrier that waives nothing.
+const borrower = Link { ..under_notice, agreed_waiver: "SPARE" }
+
+fn deliveries(own: Str, spare: Str) -> List<Order> {
+  [Order { ..order_live_on(own), carrier: "B" }, order_live_on(spare)]
+}
+
+fn moved_to(link: Link, last_day: Str) -> Link {
+  Link { ..link, notice: notice("2027-03-31", last_day) }
+}
+
+fn refusal_of(links: [Link], orders: [Order], today: Str = "2027-04-15") -> Text {
+  _ = plan_of(links, orders, today) catch problem { return "{problem}" }
+  "not refused"
+}
+
+test "if an agreed order slips, the plan gives the last day that would keep its waiver" {
+  orders = deliveries("2027-04-01", "2027-04-12")
+  paying = plan_of([borrower], orders)
+  expect paying.exits[0].last_day == date("2027-04-30")
+  expect paying.totals.exit_fees == 36_000 and paying.totals.cost == 37_500
+  expect report.render(paying).contains(" - (SPARE agreed, not used; needs last day 2027-05-11) ")
+  expect paying.to_json().contains(`"waiver_needs_last_day": "2027-05-11"`)
+
+  excused = plan_of([moved_to(borrower, "2027-05-11")], orders)
+  expect report.render(excused).contains(" SPARE (agreed) ") and excused.totals.cost == 2564.51
+  expect not excused.to_json().contains("waiver_needs_last_day")
+}
+
+test "an agreed order that's too small needs a later day, until the link or the offer has ended" {
+  (today, valid_until, cell) = each(
+    ("2027-04-15", "2027-05-31", "- (N0 agreed, not used; needs last day 2027-05-31)"),
+    ("2027-04-30", "9999-12-31", "- (N0 agreed, not used; needs last day 2027-05-31)"),
+    ("2027-05-01", "9999-12-31", "- (N0 agreed, not used)"),
+    ("2027-04-15", "2027-05-30", "- (N0 agreed, not used)"),
+  )
+  chosen = plan_of([agreed], [small_order], today, date(valid_until))
+  expect report.render(chosen).contains(cell) and chosen.totals.exit_fees == 36_000
+}
+
+test "a later day is given only if it would cost less" {
+  link = Link { ..borrower, exit_fee_percent: 50 }
+  orders = deliveries("2027-04-01", "2027-10-01")
+  paying = plan_of([link], orders)
+  expect report.render(paying).contains("needs last day 2027-10-30")
+    and paying.totals.cost == 19_500
+  expect plan_of([moved_to(link, "2027-10-30")], orders).totals.cost == 19_403.22
+
+  tied = plan_of([link], deliveries("2027-04-01", "2027-10-02"))
+  expect report.render(tied).contains("- (SPARE agreed, not used)")
+}
+
+test "a refusal adds the day that the waiver would need, once the notice had been put back" {
+  (spare, today, ending) = each(
+    ("2027-04-12", "2027-04-15", "; its agreed waiver needs 2027-05-11"),
+    ("2027-04-12", "2027-05-09", "; its agreed waiver needs 2027-05-11"),
+    ("2027-04-12", "2027-05-10", ""),
+    ("2027-04-10", "2027-04-15", ""),
+    ("2027-04-01", "2027-04-15", ""),
+  )
+
+  // The second is too soon for notice_days as well.
+  link = moved_to(borrower, each("2027-04-30", "2027-04-29"))
+  refusal = refusal_of([link], deliveries("2027-04-10", spare), today)
+  expect refusal.starts_with(`link "R0" has a notice`)
+  expect refusal.ends_with("the earliest last day is 2027-05-09{ending}")
+}
+
+test "another late notice doesn't hide the waiver's day, but a second link's agreement does" {
+  orders = deliveries("2027-04-10", "2027-04-12")
+  expect refusal_of([borrower, under_notice], orders).ends_with("waiver needs 2027-05-11")
+  expect refusal_of([borrower, borrower], orders).ends_with("earliest last day is 2027-05-09")
+}
+
+test "a refusal gives no day for an agreed order that's missing, spent or another carrier's" {
+  var orders = deliveries("2027-04-10", "2027-04-12")
+  match each(0..3) {
+    0 => orders.truncate(1)
+    1 => orders[1].spent = true
+    else => orders[1].carrier = "B"
+  }
+
+  expect refusal_of([borrower], orders).ends_with("the earliest last day is 2027-05-09")
 }
