@@ -91,14 +91,35 @@ fn model_exit(request: Request, name: Str, last_day: Date, excused_by: Text?) ->
   }
 }
 
+fn with_last_day(take request: Request, name: Str, last_day: Date) -> Request {
+  if edit request.links[name].notice is some(notice) { notice.last_day = last_day }
+  request
+}
+
+fn needed_day(request: Request, exit: Exit) -> Date? {
+  if not exit.notice_given or exit.excused_by is not none or exit.last_day < request.today {
+    return none
+  }
+
+  agreed = try exit.agreed_waiver
+  for day in days.filter(later => later > exit.last_day) {
+    moved = with_last_day(request, exit.link, day)
+    excused = model_exit(moved, exit.link, day, agreed) else continue
+    return if excused.rent < exit.rent + exit.exit_fee { day } else { none }
+  }
+
+  none
+}
+
 // The cheapest exit for each choice of an order, or of none. A tie goes to the earliest day.
 fn choices_for(request: Request, name: Str) -> List<Exit> {
   var excuses: List<Text?> = [none]
   for order, _ in request.orders { excuses.push(order) }
   excuses.filter_map(excuse => {
-    days
+    cheapest = try days
       .filter_map(day => model_exit(request, name, day, excuse))
       .min_by(exit => exit.rent + exit.exit_fee)
+    Exit { ..cheapest, waiver_needs_last_day: needed_day(request, cheapest) }
   })
 }
 
@@ -372,4 +393,58 @@ test "each time that a plan is followed and made again, its cost falls by the re
       chosen = again
     }
   }
+}
+
+// Moves each refused notice to its earliest last day, and returns what its waiver was said to need.
+fn mend_notices(edit request: Request) -> Map<Text, Date?> {
+  var said = Map<Text, Date?>()
+  loop {
+    _ = planner.plan(request) catch problem {
+      match problem {
+        :notice_too_short(name, earliest, needs) | :ends_while_needed(name, earliest, needs) => {
+          said[name] = needs
+          request = with_last_day(request, name, earliest)
+          continue
+        }
+        else => fail problem
+      }
+    }
+
+    return said
+  }
+}
+
+test "after deliveries slip, a link is told the first later day that keeps its waiver for less" {
+  scale = each(10, 50, 1_000_000)
+  var rng = random.new(scale), in_plans = 0, in_refusals = 0
+  for _ in 0..200 {
+    var request = if rng.below(2) == 0 {
+      random_request(edit rng, scale)
+    } else {
+      request_with_ties(edit rng, scale)
+    }
+
+    // Every notice is given on the first day, so that most links haven't ended when orders slip.
+    for exit in planner.plan(request).exits {
+      request.links[exit.link].notice = Notice { given_on: request.today, last_day: exit.last_day }
+      request.links[exit.link].agreed_waiver = exit.excused_by
+    }
+
+    request.today = days[10 + rng.below(30)]
+    for _, edit order in request.orders {
+      order.live_on = order.live_on.plus_days(rng.below(20)) else panic("it's in the calendar")
+    }
+
+    said = mend_notices(edit request)
+    for at, exit in plan_as_modeled(request).exits {
+      if said.get(exit.link) is some(needs) { expect needs == exit.waiver_needs_last_day }
+      day = exit.waiver_needs_last_day else continue
+      moved = planner.plan(with_last_day(request, exit.link, day)).exits[at]
+      expect moved.excused_by == exit.agreed_waiver and moved.cost() < exit.cost()
+      if said.has(exit.link) { in_refusals += 1 } else { in_plans += 1 }
+    }
+  }
+
+  // The requests would show little if slips seldom lost a waiver.
+  expect in_plans >= 10 and in_refusals >= 10
 }

@@ -35,6 +35,10 @@ pub fn plan(request: Request) -> Plan fails Problem {
   // Nobody is told to give notice on a weekend to a carrier that doesn't take it then.
   claim if succeeds { rules.suits_each_carrier(request, result.exits) }
 
+  // No link under notice loses its agreed waiver without being told the first day that would keep
+  // it for less.
+  claim if succeeds { rules.gives_needed_days(request, result.exits) }
+
   // Double-running is a part of the rent, and never more than it.
   claim if succeeds {
     every exit in result.exits { exit.double_running <= exit.rent }

@@ -1,5 +1,5 @@
 import ./billing { Money }
-import ./request { Waiver }
+import ./request { Notice, Waiver }
 import ./samples { date, order_live_on, request_of, sample_link }
 
 fn exit_of(link: Link, orders: [Order] = []) -> Exit { plan(request_of([link], orders)).exits[0] }
@@ -192,8 +192,17 @@ fn mistake_in_dates(request: Request, name: Str, link: Link) -> Problem? {
   }
 
   notice = try link.notice
-  if notice.last_day < served { return :notice_too_short(name, earliest) }
-  if notice.last_day < earliest { :ends_while_needed(name, earliest) } else { none }
+  if notice.last_day >= earliest { return none }
+  needs = needed_after_moving(request, link, Notice { ..notice, last_day: earliest })
+  if notice.last_day < served { return :notice_too_short(name, earliest, needs) }
+  :ends_while_needed(name, earliest, needs)
+}
+
+// The day that the link's waiver is said to need, if it's planned alone with this notice.
+fn needed_after_moving(request: Request, link: Link, notice: Notice) -> time.Date? {
+  alone = Request { ..request, links: Map.of_pairs([("L", Link { ..link, notice })]) }
+  chosen = plan(alone) catch :empty_waiver_period(_) { return none }
+  chosen.exits[0].waiver_needs_last_day
 }
 
 // Generated values reach the ends of the calendar and of every range, which the model can't.

@@ -80,7 +80,7 @@ test "a link under notice can't wait even a day for an order" {
 
 test "if an order slips, the notice is refused until its last day is put back" {
   orders = [order_live_on("2027-04-02")]
-  expect plan_of([under_notice], orders) fails :ends_while_needed("R0", date("2027-05-01"))
+  expect plan_of([under_notice], orders) fails :ends_while_needed("R0", date("2027-05-01"), none)
 
   chosen = plan_of([Link { ..route, notice: notice("2027-03-31", "2027-05-31") }], orders)
   expect chosen.exits[0].notice_on == date("2027-03-31") and chosen.exits[0].excused_by == "N0"
@@ -102,19 +102,19 @@ test "notice may have been given today, but not later" {
 
 test "a notice that's too short is refused, with a day that would mend all of it" {
   short = Link { ..route, notice: notice("2027-04-01", "2027-04-30") }
-  expect plan_of([short]) fails :notice_too_short("R0", date("2027-05-01"))
+  expect plan_of([short]) fails :notice_too_short("R0", date("2027-05-01"), none)
 
   needed = Link { ..short, needed_until: date("2027-05-10") }
-  expect plan_of([needed]) fails :notice_too_short("R0", date("2027-05-10"))
+  expect plan_of([needed]) fails :notice_too_short("R0", date("2027-05-10"), none)
 }
 
 test "a notice that ends a link while it's needed is refused, even once that's past" {
   today = each("2027-04-15", "2027-12-31")
   links = [Link { ..under_notice, needed_until: date("2027-05-10") }]
-  expect plan_of(links, today: today) fails :ends_while_needed("R0", date("2027-05-10"))
+  expect plan_of(links, today: today) fails :ends_while_needed("R0", date("2027-05-10"), none)
 
   late = [Order { ..order_live_on("2027-04-12"), spent: each(false, true) }]
-  expect plan_of(links, late, today) fails :ends_while_needed("R0", date("2027-05-11"))
+  expect plan_of(links, late, today) fails :ends_while_needed("R0", date("2027-05-11"), none)
 }
 
 test "an agreed order stays with its link, though it would save more on another" {

@@ -83,9 +83,10 @@ pub type Problem =
   | unknown_replacement(link: Text, order: Text)
   | empty_waiver_period(carrier: Text)
   | notice_after_today(link: Text)
-  // In these two, `earliest` is the first last day that neither would refuse.
-  | notice_too_short(link: Text, earliest: Date)
-  | ends_while_needed(link: Text, earliest: Date)
+  // In these two, `earliest` is the first last day that neither would refuse, and `waiver_needs` is
+  // the `waiver_needs_last_day` that the link would have if its notice named that day.
+  | notice_too_short(link: Text, earliest: Date, waiver_needs: Date?)
+  | ends_while_needed(link: Text, earliest: Date, waiver_needs: Date?)
   | unknown_agreed_order(link: Text, order: Text)
   | agreed_order_spent(link: Text, order: Text)
   | agreed_order_of_other_carrier(link: Text, order: Text)
@@ -106,10 +107,10 @@ pub Problem is Shown {
         "carrier {json.quote(carrier)} has a waiver whose valid_until is before its valid_from"
       :notice_after_today(link) =>
         "link {json.quote(link)} has a notice whose given_on is after today"
-      :notice_too_short(link, earliest) =>
+      :notice_too_short(link, earliest, _) =>
         "link {json.quote(link)} has a notice whose last_day is less than notice_days after its "
           + "given_on; the earliest last day is {earliest}"
-      :ends_while_needed(link, earliest) =>
+      :ends_while_needed(link, earliest, _) =>
         "link {json.quote(link)} has a notice whose last_day is before needed_until, or before "
           + "an overlap is complete; the earliest last day is {earliest}"
       :unknown_agreed_order(link, order) => "{agreement(link, order)}, which isn't listed"
@@ -176,10 +177,10 @@ fn Request.validate_link(self, name: Text, link: Link) fails Problem {
   first_safe = exits.first_safe_end(self, link) else fail Problem.past_the_calendar(name)
   earliest = Date.from_day_number(first_safe)
   if time.days_between(notice.given_on, notice.last_day) < link.notice_days {
-    fail Problem.notice_too_short(name, earliest)
+    fail Problem.notice_too_short(name, earliest, none)
   }
 
-  if notice.last_day < earliest { fail Problem.ends_while_needed(name, earliest) }
+  if notice.last_day < earliest { fail Problem.ends_while_needed(name, earliest, none) }
 }
 
 fn Request.validate_agreements(self) fails Problem {

@@ -130,9 +130,9 @@ test "each refusal says what's wrong, and where" {
 
 test "the refusal of a last day gives the day to ask the carrier for" {
   (start, end) = (`link "L" has a notice whose last_day is`, "the earliest last day is 2027-05-10")
-  expect Problem.notice_too_short("L", date("2027-05-10")).text()
+  expect Problem.notice_too_short("L", date("2027-05-10"), none).text()
     == "{start} less than notice_days after its given_on; {end}"
-  expect Problem.ends_while_needed("L", date("2027-05-10")).text()
+  expect Problem.ends_while_needed("L", date("2027-05-10"), none).text()
     == "{start} before needed_until, or before an overlap is complete; {end}"
 }
 

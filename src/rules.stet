@@ -1,6 +1,6 @@
 // The rules that a plan has to keep. Nothing here runs: the claims in other modules use these
 // terms.
-import time { DayNumber, epoch_day }
+import time { Date, DayNumber, epoch_day }
 import ./billing { rent_cents }
 import ./plan { Exit }
 import ./request { Link, Order, Problem, Request, Waiver }
@@ -275,6 +275,49 @@ pub spec fn ending_sooner_costs_more(request: Request, exits: [Exit]) -> Bool {
   }
 }
 
+pub spec fn agreed_order_excuses(request: Request, link: Link, last_day: Int) -> Bool {
+  link.agreed_waiver is some(name)
+    and request.orders.get(name) is some(order)
+    and excuses(request, link, order, last_day)
+}
+
+// What a link that has an agreed waiver costs if it ends on this day.
+pub spec fn agreed_cost_cents(request: Request, link: Link, last_day: Int) -> Int {
+  rent_to(request, link, last_day)
+    + if agreed_order_excuses(request, link, last_day) { 0 } else { fee_cents(link, last_day) }
+}
+
+// A link that's under notice for `last_day` hasn't ended, and if it ran on to `later`, its agreed
+// order would excuse it and it would cost less.
+pub spec fn is_worth_waiting(request: Request, link: Link, last_day: Int, later: Int) -> Bool {
+  link.notice is not none
+    and epoch_day(request.today) <= last_day < later
+    and agreed_order_excuses(request, link, later)
+    and agreed_cost_cents(request, link, later) < agreed_cost_cents(request, link, last_day)
+}
+
+// `needs` is the first day that's worth waiting for, or none if no day is.
+pub spec fn is_needed_day(request: Request, link: Link, last_day: Int, needs: Date?) -> Bool {
+  (if needs is some(first) {
+    is_worth_waiting(request, link, last_day, epoch_day(first))
+  } else {
+    true
+  })
+    and every day: DayNumber {
+      if is_worth_waiting(request, link, last_day, day) {
+        needs is some(first) and epoch_day(first) <= day
+      }
+    }
+}
+
+pub spec fn gives_needed_day(request: Request, link: Link, exit: Exit) -> Bool {
+  is_needed_day(request, link, epoch_day(exit.last_day), exit.waiver_needs_last_day)
+}
+
+pub spec fn gives_needed_days(request: Request, exits: [Exit]) -> Bool {
+  every at, link in request.links.entry_list() { gives_needed_day(request, link.value, exits[at]) }
+}
+
 pub spec fn is_ever_offered(waiver: Waiver) -> Bool {
   any day: DayNumber { is_offered_on(waiver, day) }
 }
@@ -327,6 +370,22 @@ pub spec fn is_first_safe_end(request: Request, link: Link, last_day: Int) -> Bo
   every day: DayNumber { is_safe_end(request, link, day) == (last_day <= day) }
 }
 
+// A refusal's two days are right. An order that two links have agreed is promised to neither.
+spec fn gives_days_to_ask_for(
+  request: Request,
+  name: Text,
+  link: Link,
+  earliest: Int,
+  needs: Date?,
+) -> Bool {
+  is_disputed = any other_name, other in request.links {
+    other_name != name and other.agreed_waiver == link.agreed_waiver
+  }
+
+  is_first_safe_end(request, link, earliest)
+    and if is_disputed { needs is none } else { is_needed_day(request, link, earliest, needs) }
+}
+
 pub spec fn can_ever_end(request: Request, link: Link) -> Bool {
   any day: DayNumber { is_safe_end(request, link, day) }
 }
@@ -358,15 +417,15 @@ pub spec fn has_problem(request: Request, problem: Problem) -> Bool {
     :notice_after_today(name) => request.links.get(name) is some(link)
       and link.notice is some(notice)
       and epoch_day(notice.given_on) > epoch_day(request.today)
-    :notice_too_short(name, earliest) => request.links.get(name) is some(link)
+    :notice_too_short(name, earliest, needs) => request.links.get(name) is some(link)
       and link.notice is some(notice)
       and epoch_day(notice.last_day) - epoch_day(notice.given_on) < link.notice_days
-      and is_first_safe_end(request, link, epoch_day(earliest))
-    :ends_while_needed(name, earliest) => request.links.get(name) is some(link)
+      and gives_days_to_ask_for(request, name, link, epoch_day(earliest), needs)
+    :ends_while_needed(name, earliest, needs) => request.links.get(name) is some(link)
       and link.notice is some(notice)
       and epoch_day(notice.last_day) - epoch_day(notice.given_on) >= link.notice_days
       and not is_safe_end(request, link, epoch_day(notice.last_day))
-      and is_first_safe_end(request, link, epoch_day(earliest))
+      and gives_days_to_ask_for(request, name, link, epoch_day(earliest), needs)
     :unknown_agreed_order(name, agreed) =>
       is_agreed_for(request, name, agreed) and not request.orders.has(agreed)
     :agreed_order_spent(name, agreed) => is_agreed_for(request, name, agreed)

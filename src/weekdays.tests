@@ -98,7 +98,7 @@ test "a notice that was given on a weekend keeps its dates, even on that weekend
 
 test "a short notice that was given on a weekend still counts from that day" {
   link = under_notice("2027-04-10", "2027-05-09")
-  expect plan_of(link, april_order) fails :notice_too_short("R0", date("2027-05-10"))
+  expect plan_of(link, april_order) fails :notice_too_short("R0", date("2027-05-10"), none)
 }
 
 test "a Friday's notice can be recorded, and planning again only takes off the rent paid" {
