@@ -26,8 +26,11 @@
     and plans again later with nothing else changed, the cost is the old cost less the rent for the
     days between, to the cent.
 13. The plan never says to give a `weekdays_only` carrier notice on a Saturday or a Sunday.
-14. A request in which no carrier is marked `weekdays_only` gets exactly the output that it got
-    before carriers could be marked.
+14. A request in which no carrier is marked `weekdays_only` gets exactly the output that it would if
+    carriers couldn't be marked.
+15. If a planner moves a notice to the day that its agreed waiver is said to need, and changes
+    nothing else, the link is excused and costs less. They're told the first such later day, unless
+    the link has ended.
 
 ## Other rules
 - A waiver is used only if it saves at least a cent. There's no other least saving, and no longest
@@ -39,7 +42,10 @@
 - An agreed order that goes unused adds no overlap or double-running, unless it's in `replaced_by`.
 - An agreed waiver that's used counts as borrowed if its order isn't in `replaced_by`.
 - A notice whose last day is too soon, for any reason, is refused with the one earliest day that
-  meets its `notice_days`, `needed_until` and every overlap. That day may be before `today`.
+  meets its `notice_days`, `needed_until` and the overlap with each order in `replaced_by`. That day
+  may be before `today`, and then the refusal gives no day for the agreed waiver.
+- A refusal gives the day that an agreed waiver needs even if another link will be refused next. It
+  gives none for an order that's agreed for two links.
 - The report lists a given notice by the day on which it was given, among those still to give.
 - Cost comes before borrowing, so a plan that's one cent cheaper wins, however many more waivers it
   borrows. They're counted over the whole plan, and a link that pays its fee borrows nothing.

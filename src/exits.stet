@@ -4,6 +4,7 @@ import ./billing { Charge }
 import ./plan { Exit }
 import ./request { Link, Order, Request }
 import ./rules { rent_to }
+import ./waivers
 
 // The day at whose end the link has run beside the order for long enough.
 pub fn overlap_end(request: Request, link: Link, order: Order) -> Int {
@@ -65,8 +66,8 @@ pub fn earliest_end(request: Request, link: Link) -> DayNumber? {
   }
 }
 
-// Returns the first day that the notice period, `needed_until` and every overlap allow, whatever
-// last day a notice has named. This is none if it's past the calendar's end.
+// Returns the first day that the notice period, `needed_until` and the overlaps in `replaced_by`
+// allow, whatever last day a notice has named. This is none if it's past the calendar's end.
 pub fn first_safe_end(request: Request, link: Link) -> DayNumber? {
   proved require rules.names_are_listed(request, link)
 
@@ -86,6 +87,10 @@ pub fn first_safe_end(request: Request, link: Link) -> DayNumber? {
 // The rent that's committed for the days after `last_day`.
 pub fn remaining_commitment(link: Link, last_day: DayNumber) -> Charge {
   billing.rent(link.monthly_charge, last_day, link.term_end.day_number())
+}
+
+pub fn fee(link: Link, last_day: DayNumber) -> Charge {
+  billing.share(remaining_commitment(link, last_day), link.exit_fee_percent)
 }
 
 pub fn rent_through(request: Request, link: Link, last_day: DayNumber) -> Charge {
@@ -197,8 +202,7 @@ pub fn exit_on(
   claim rules.is_valid_exit(request, link, result)
   claim result.link == name and epoch_day(result.last_day) == last_day
   claim result.excused_by == excused_by
-
-  fee = billing.share(remaining_commitment(link, last_day), link.exit_fee_percent)
+  claim rules.gives_needed_day(request, link, result)
 
   Exit {
     link: name,
@@ -207,8 +211,9 @@ pub fn exit_on(
     last_day: Date.from_day_number(last_day),
     excused_by,
     agreed_waiver: link.agreed_waiver,
+    waiver_needs_last_day: waivers.needed_last_day(request, link, last_day),
     rent: rent_through(request, link, last_day),
     double_running: double_running(request, link, excused_by, last_day),
-    exit_fee: if excused_by is none { fee } else { 0 },
+    exit_fee: if excused_by is none { fee(link, last_day) } else { 0 },
   }
 }

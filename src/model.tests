@@ -417,7 +417,7 @@ fn mend_notices(edit request: Request) -> Map<Text, Date?> {
 test "after deliveries slip, a link is told the first later day that keeps its waiver for less" {
   scale = each(10, 50, 1_000_000)
   var rng = random.new(scale), in_plans = 0, in_refusals = 0
-  for _ in 0..200 {
+  for _ in 0..500 {
     var request = if rng.below(2) == 0 {
       random_request(edit rng, scale)
     } else {

@@ -147,7 +147,10 @@ pub fn plan(request: Request) -> Plan fails Problem {
 fn unexcused_exits(request: Request) -> List<Exit> {
   proved require rules.is_well_formed(request)
 
-  claim if succeeds { is_baseline(request, result) }
+  claim if succeeds {
+    is_baseline(request, result) and rules.gives_needed_days(request, result)
+  }
+
   claim if fails problem {
     problem is :past_the_calendar(name)
       and request.links.get(name) is some(link)
@@ -220,7 +223,7 @@ fn columns_of_replacements(request: Request, link: Link) -> Set<Int> {
 
 fn paired_exits(request: Request, unexcused: [Exit], pairing: [Int?]) -> List<Exit> {
   proved require rules.is_well_formed(request)
-  proved require is_baseline(request, unexcused)
+  proved require is_baseline(request, unexcused), rules.gives_needed_days(request, unexcused)
   proved require matching.is_pairing(pairing, request.links.size, request.orders.size)
   proved require every at, link in request.links.entry_list() {
     if pairing[at] is some(column) {
@@ -234,6 +237,7 @@ fn paired_exits(request: Request, unexcused: [Exit], pairing: [Int?]) -> List<Ex
   claim follows_pairing(request, unexcused, pairing, result)
   claim has_pairing(request, result, pairing)
   claim only_waivers_wait(unexcused, result)
+  claim rules.gives_needed_days(request, result)
 
   links = request.links.entry_list()
   orders = request.orders.entry_list()
@@ -252,6 +256,7 @@ fn excused_exit(request: Request, link: Link, unexcused: Exit, order_name: Text)
   claim is_valid_exit(request, link, result)
   claim result.link == unexcused.link and result.excused_by == order_name
   claim makes_the_most_of(request, link, unexcused, request.orders[order_name], result)
+  claim rules.gives_needed_day(request, link, result)
 
   proof exits.rent_rises_with_time(request, link)
   earliest = unexcused.last_day.day_number()

@@ -171,7 +171,16 @@ test "the report marks a given notice, and an agreed waiver whether or not it's 
     (route, april_order, "R0 2027-04-15 2027-05-15 N0 2,951.61"),
     (under_notice, april_order, "R0 2027-03-31 (given) 2027-04-30 N0 1,500.00"),
     (agreed, april_order, "R0 2027-03-31 (given) 2027-04-30 N0 (agreed) 1,500.00"),
-    (agreed, small_order, "R0 2027-03-31 (given) 2027-04-30 - (N0 agreed, not used) 1,500.00"),
+    (
+      Link { ..agreed, exit_fee_percent: 0 },
+      april_order,
+      "R0 2027-03-31 (given) 2027-04-30 - (N0 agreed, not used) 1,500.00",
+    ),
+    (
+      agreed,
+      small_order,
+      "R0 2027-03-31 (given) 2027-04-30 - (N0 agreed, not used; needs last day 2027-05-31) 1,500.00",
+    ),
   )
   row = report.render(plan_of([link], [order])).lines()[1].words().list().join(" ")
   expect row.starts_with(start)
@@ -180,7 +189,10 @@ test "the report marks a given notice, and an agreed waiver whether or not it's 
 test "the JSON has a given notice and an agreed waiver, only where they apply" {
   chosen = plan_of([agreed, route], [small_order])
   printed = chosen.to_json().words().list().join("")
-  expect printed.contains(`"notice_given":true,"last_day":"2027-04-30","agreed_waiver":"N0","rent"`)
+  expect printed.contains(
+    `"notice_given":true,"last_day":"2027-04-30","agreed_waiver":"N0",`
+      + `"waiver_needs_last_day":"2027-05-31","rent"`
+  )
   expect printed.contains(`{"link":"R1","notice_on":"2027-04-15","last_day":"2027-05-15","rent"`)
   expect json.decode_strict<Plan>(printed) == chosen
 }

@@ -29,7 +29,9 @@ fn exits_table(exits: [Exit]) -> Text {
 
 fn waiver_cell(exit: Exit) -> Text {
   agreed = exit.agreed_waiver else return exit.excused_by else "-"
-  if exit.excused_by is none { "- ({agreed} agreed, not used)" } else { "{agreed} (agreed)" }
+  if exit.excused_by is not none { return "{agreed} (agreed)" }
+  needed = exit.waiver_needs_last_day else return "- ({agreed} agreed, not used)"
+  "- ({agreed} agreed, not used; needs last day {needed})"
 }
 
 fn totals_table(plan: Plan) -> Text {

@@ -4,6 +4,7 @@ import time { Date }
 import ./billing { Money, MonthlyCharge, Percent }
 import ./exits
 import ./rules
+import ./waivers
 
 // No period can be longer than the calendar, which has the years 0 to 9999.
 pub type Days = Int where 0 <= it <= 3_652_425
@@ -107,12 +108,12 @@ pub Problem is Shown {
         "carrier {json.quote(carrier)} has a waiver whose valid_until is before its valid_from"
       :notice_after_today(link) =>
         "link {json.quote(link)} has a notice whose given_on is after today"
-      :notice_too_short(link, earliest, _) =>
+      :notice_too_short(link, earliest, waiver_needs) =>
         "link {json.quote(link)} has a notice whose last_day is less than notice_days after its "
-          + "given_on; the earliest last day is {earliest}"
-      :ends_while_needed(link, earliest, _) =>
+          + "given_on; {days_to_ask_for(earliest, waiver_needs)}"
+      :ends_while_needed(link, earliest, waiver_needs) =>
         "link {json.quote(link)} has a notice whose last_day is before needed_until, or before "
-          + "an overlap is complete; the earliest last day is {earliest}"
+          + "an overlap is complete; {days_to_ask_for(earliest, waiver_needs)}"
       :unknown_agreed_order(link, order) => "{agreement(link, order)}, which isn't listed"
       :agreed_order_spent(link, order) => "{agreement(link, order)}, which is spent"
       :agreed_order_of_other_carrier(link, order) =>
@@ -123,6 +124,11 @@ pub Problem is Shown {
       :total_too_large => "the costs add up to more cents than fit in 64 bits"
     }
   }
+}
+
+fn days_to_ask_for(earliest: Date, waiver_needs: Date?) -> Text {
+  addition = if waiver_needs is some(day) { "; its agreed waiver needs {day}" } else { "" }
+  "the earliest last day is {earliest}{addition}"
 }
 
 fn agreement(link: Str, order: Str) -> Text {
@@ -176,11 +182,16 @@ fn Request.validate_link(self, name: Text, link: Link) fails Problem {
 
   first_safe = exits.first_safe_end(self, link) else fail Problem.past_the_calendar(name)
   earliest = Date.from_day_number(first_safe)
+  if notice.last_day >= earliest { return }
+
+  is_disputed =
+    @links.any((key, other) => key != name and other.agreed_waiver == link.agreed_waiver)
+  waiver_needs = if is_disputed { none } else { waivers.needed_last_day(self, link, first_safe) }
   if time.days_between(notice.given_on, notice.last_day) < link.notice_days {
-    fail Problem.notice_too_short(name, earliest, none)
+    fail Problem.notice_too_short(name, earliest, waiver_needs)
   }
 
-  if notice.last_day < earliest { fail Problem.ends_while_needed(name, earliest, none) }
+  fail Problem.ends_while_needed(name, earliest, waiver_needs)
 }
 
 fn Request.validate_agreements(self) fails Problem {
