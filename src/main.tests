@@ -156,3 +156,29 @@ test "output that's lost exits with 3" with scenarios {
     expect process.wait_for_exit(1m) == 3
   })
 }
+
+// Writes each character as a \u escape, or as a pair of them.
+fn escaped(name: Str) -> Text {
+  name.char_list()
+    .map(c => {
+      code = Int(c)
+      if code <= 0xffff { return "\\u{code.hex(4)}" }
+      above = code - 0x10000
+      "\\u{(0xd800 + above / 1024).hex(4)}\\u{(0xdc00 + above % 1024).hex(4)}"
+    })
+    .join("")
+}
+
+test "a refusal gives a Greek name or a long one whole, with or without escapes" with scenarios {
+  link = each("Θεσσαλονίκη-Λάρισα-2", "a".repeat(120) + "-2", "Θ".repeat(5000) + "-2")
+  carrier = "Οργανισμός Τηλεπικοινωνιών"
+  wrong_fee = example.replace(": 75", ": 175").replace("MIL-VIE-100G", each(link, escaped(link)))
+  wrong_mark =
+    example.replace(": \{}", `: {"weekdays_only": "yes"}`).replace("Nordfiber", escaped(carrier))
+  with_tool(() => {
+    expect run_command("", input: wrong_fee)
+      == refusal(1, "\"links.{link}.exit_fee_percent\": must be 0 to 100")
+    expect run_command("", input: wrong_mark)
+      == refusal(1, "\"carriers.{carrier}.weekdays_only\": must be true or false")
+  })
+}
