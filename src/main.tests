@@ -182,3 +182,29 @@ test "a refusal gives a Greek name or a long one whole, with or without escapes"
       == refusal(1, "\"carriers.{carrier}.weekdays_only\": must be true or false")
   })
 }
+
+// A refusal writes a quote, a backslash or a control character as \xhh.
+fn unescaped(message: Str) -> Text? {
+  message.replace("%", "%25").replace(`\x`, "%").percent_decode()
+}
+
+test "any name can be read back from the refusal of any kind of mistake" (part: Text)
+    with scenarios {
+  name = part.repeat(each(1, 300)) + "-2"
+  (owner, before, after, message) = each(
+    ("MIL-VIE-100G", ": 75", ": 175", `"links.@.exit_fee_percent": must be 0 to 100`),
+    ("MIL-VIE-100G", ": 75", `: 75, "notice": {}`, `"links.@.notice.given_on": is needed`),
+    ("MIL-VIE-100G", ": 75", `: 75, "carrier": ""`, `"links.@.carrier": appears twice`),
+    ("MIL-VIE-100G", "GVA-MIL-10G", "MIL-VIE-100G", `"links.@": appears twice`),
+    ("MIL-VIE-100G", `VIE-400G"]`, `VIE-400G", 1]`, `"links.@.replaced_by[1]": must be a string`),
+    ("MIL-VIE-400G", `"value": 120000,`, "", `"orders.@.value": is needed`),
+    ("Nordfiber", `: {}`, ": null", `"carriers.@": is null`),
+  )
+  input = example.replace(before, after)
+  with_tool(() => {
+    plain = run_command("", input: input.replace("\"{owner}\"", json.quote(name)))
+    expect plain == run_command("", input: input.replace(owner, escaped(name)))
+    expect plain.exit_code == 1 and plain.stderr.lines().size == 1
+    expect unescaped(plain.stderr) == "commitments: {message.replace("@", name)}\n"
+  })
+}
