@@ -59,8 +59,9 @@
   carrier is `weekdays_only`. Then it's dated on the Friday before, for the same last day.
 - A notice that was given on a weekend counts from that day, even with a `weekdays_only` carrier, and
   so does the earliest last day in its refusal.
-- A wrong, missing or repeated field in the JSON is reported with the name of its link, order or
-  carrier.
+- A wrong, missing or repeated field in the JSON is reported with the whole name of its link, order
+  or carrier, and reads the same with or without escapes. So does an unknown field, apart from its
+  line and column, which are those of the file as it's written.
 - A name has to be spelled the same way everywhere, including its capitals.
 - A request whose totals don't fit in 64 bits of cents, or with a link that can't end by 9999-12-31,
   is refused.

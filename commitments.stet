@@ -2,7 +2,9 @@
 // new orders. This module has all that a caller needs.
 pub module
 
+import json
 import ./src/billing
+import ./src/json_errors
 import ./src/plan as plans
 import ./src/planner
 import ./src/report
@@ -39,3 +41,6 @@ pub fn plan(request: Request) -> Plan fails Problem {
 
 // Lays out a plan as plain-text tables.
 pub fn render(chosen: Plan) -> Text { report.render(chosen) }
+
+// Says why `Request.from_json` failed. Unlike the error's own text, this never cuts a name short.
+pub fn explain(mistake: json.Error) -> Text { json_errors.message(mistake) }

@@ -22,7 +22,8 @@ fn main() -> u8 {
     return report_error(2, "{e}")
   }
 
-  plan = commitments.plan(Request.from_json(input)) catch e { return report_error(1, "{e}") }
+  request = Request.from_json(input) catch e { return report_error(1, commitments.explain(e)) }
+  plan = commitments.plan(request) catch e { return report_error(1, "{e}") }
   output = if options.json { plan.to_json() } else { commitments.render(plan) }
   io.write_stdout(output) catch e { return report_error(3, "the output is incomplete: {e}") }
 

@@ -3,6 +3,7 @@ import json { Json }
 import time { Date }
 import ./billing { Money, MonthlyCharge, Percent }
 import ./exits
+import ./json_errors
 import ./rules
 import ./waivers
 
@@ -138,12 +139,7 @@ fn agreement(link: Str, order: Str) -> Text {
 // Reads a request from JSON. It refuses unknown fields and repeated names, so that a slip can't
 // drop a condition or a link unnoticed.
 pub fn Request.from_json(source: [u8]) -> Request fails json.Error {
-  json.decode_strict<Request>(source) catch e {
-    // A json.Error prints each name as *, which wouldn't say which link or order to mend. Its path
-    // keeps the names' escapes. Those can't be undone if a long name was cut short inside one.
-    path = json.unquote("\"{e.path}\"") else e.path
-    fail e.with_logged_path("{path}")
-  }
+  json.decode_strict<Request>(source) catch e { fail json_errors.with_whole_path(e, source) }
 }
 
 // Fails with the first mistake that the types can't rule out.
