@@ -151,3 +151,16 @@ test "the refusal of an agreed waiver names the link and the order" {
   )
   expect "{problem}" == `link "L" has the agreed order "N", ` + reason
 }
+
+test "an amount with a third place is refused, even if that's a zero" {
+  written = each("50.000", `"50.000"`, "50000.000", `"3.000"`, `"50\u002e000"`, "0.000", "1.2500")
+  (before, path) =
+    each(("240000", "orders.GVA-MIL-400G.value"), ("2500.50", "links.HAM-CPH-10G.monthly_charge"))
+  expect refusal_of(example.replace(before, written))
+    == "\"{path}\": must have at most 2 digits after the point"
+}
+
+test "an amount may have two places, or an exponent after any number of them" {
+  written = each("50000.00", `"50000.0"`, `"50000"`, "5e4", "5.0000E4", "5.0e+4", "50000.000e0")
+  expect example_with("240000", written).orders["GVA-MIL-400G"].value == 50_000
+}
