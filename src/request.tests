@@ -164,3 +164,39 @@ test "an amount may have two places, or an exponent after any number of them" {
   written = each("50000.00", `"50000.0"`, `"50000"`, "5e4", "5.0000E4", "5.0e+4", "50000.000e0")
   expect example_with("240000", written).orders["GVA-MIL-400G"].value == 50_000
 }
+
+fn paths_of_numbers(node: json.Node, path: [Text] = []) -> List<List<Text>> {
+  match node.value() {
+    :number(_) => [path]
+    :object(members) =>
+      members.list().flat_map(member => paths_of_numbers(member.value, path + ["{member.name}"]))
+    else => []
+  }
+}
+
+// It finds the numbers in a written request, so that it covers a field that's added later.
+test "no number in a request can have a point between its thousands" (
+  link: Link,
+  order: Order,
+  waiver: Waiver,
+  thousands: u8,
+  tens: u8,
+) {
+  name = "Θ".repeat(200)
+  written = json.parse(json.encode(Request {
+    ..Request.from_json(example),
+    carriers: Map.of_pairs([(name, Carrier { waiver })]),
+    links: Map.of_pairs([("L", link), (name, link)]),
+    orders: Map.of_pairs([("N", order), (name, order)]),
+  }))
+
+  digits = "{thousands}.{(tens % 100).zero_pad(2)}0"
+  for path in paths_of_numbers(written.root()) {
+    for spelling in [digits, json.quote(digits)] {
+      var tree = written.tree()
+      expect tree.put_at(path.map(step => step[..]), json.parse(spelling).tree())
+      expect refusal_of(tree.json()) is some(refusal)
+        and refusal.starts_with("\"{path.join(".")}\": ")
+    }
+  }
+}
