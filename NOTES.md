@@ -31,6 +31,7 @@
 15. If a planner moves a notice to the day that its agreed waiver is said to need, and changes
     nothing else, the link is excused and costs less. They're told the first such later day, unless
     the link has ended.
+16. A request gets no plan if an amount has a point between its thousands.
 
 ## Other rules
 - A waiver is used only if it saves at least a cent. There's no other least saving, and no longest

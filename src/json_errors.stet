@@ -52,7 +52,7 @@ fn closing_quote(source: [u8], opening: Int) -> Int {
 
 // A json.Error would otherwise print each name as *, which wouldn't say which link or order to
 // mend.
-fn with_path(take e: json.Error, path: Str) -> json.Error {
+pub fn with_path(take e: json.Error, path: Str) -> json.Error {
   e.path = path
   e.with_logged_path("{path}")
 }
