@@ -1,3 +1,4 @@
+import ./planner
 import ./samples { date }
 
 const example: [u8] = embed "../examples/backbone.json"
@@ -199,4 +200,68 @@ test "no number in a request can have a point between its thousands" (
         and refusal.starts_with("\"{path.join(".")}\": ")
     }
   }
+}
+
+// The links are alike. The first is replaced by the first order, and the second by the second.
+fn request_with_names(
+  carriers: [Str] = ["A"],
+  links: [Str] = ["R0", "R1"],
+  orders: [Str] = ["N0", "N1"],
+) -> Request {
+  link = Link {
+    carrier: carriers[0],
+    monthly_charge: 3000,
+    term_end: date("2028-04-30"),
+    notice_days: 30,
+    replaced_by: [],
+  }
+
+  order = Order { carrier: carriers[0], value: 50_000, live_on: date("2027-04-01") }
+  carrier = Carrier { waiver: Waiver { min_value_percent: 100 } }
+  var request = Request {
+    today: date("2027-04-15"),
+    overlap_days: 30,
+    carriers: Map(),
+    links: Map(),
+    orders: Map(),
+  }
+
+  for name in carriers { request.carriers[name] = carrier }
+  for name in orders { request.orders[name] = order }
+  for at, name in links {
+    request.links[name] = Link { ..link, replaced_by: [orders[at % 2]] }
+  }
+
+  request
+}
+
+fn outcome_of(request: Request) -> Text {
+  chosen = planner.plan(request) catch problem { return "{problem}" }
+  "costs {chosen.totals.cost}"
+}
+
+test "two orders, links or carriers whose names look the same are refused" {
+  expect outcome_of(request_with_names(orders: ["N0", "N0 "]))
+    == `the orders "N0" and "N0 " look the same`
+  expect outcome_of(request_with_names(links: ["Z\u{fc}rich", "Zu\u{308}rich"]))
+    == "the links \"Z\u{fc}rich\" and \"Zu\u{308}rich\" look the same"
+  expect outcome_of(request_with_names(carriers: ["A", " A"]))
+    == `the carriers "A" and " A" look the same`
+}
+
+test "capitals, accents and inner spaces tell names apart, and a link may share an order's name" {
+  (first, second) =
+    each(("N0", "n0"), ("Zürich", "Zurich"), ("N 0", "N  0"), ("N2", "N²"), ("A", "Α"))
+  names = [first, second]
+  expect outcome_of(request_with_names(names, names, names)) == "costs 5903.22"
+}
+
+test "a name is kept as it's given, and a reference has to match it exactly" {
+  (name, twin) = each(("N0 ", "N0"), ("Zu\u{308}rich", "Z\u{fc}rich"))
+  var request = request_with_names(links: [name], orders: [name])
+  exit = planner.plan(request).exits[0]
+  expect exit.link == name and exit.excused_by == name
+
+  request.links[name].replaced_by = [twin]
+  expect planner.plan(request) fails :unknown_replacement(_, _)
 }
