@@ -24,6 +24,7 @@ pub type Waiver = requests.Waiver
 pub type Notice = requests.Notice
 pub type Link = requests.Link
 pub type Order = requests.Order
+pub type Listing = requests.Listing
 pub type Problem = requests.Problem
 
 pub type Plan = plans.Plan

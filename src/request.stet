@@ -78,8 +78,11 @@ pub data Request {
 
 pub Request is Json
 
+pub type Listing = carriers | links | orders
+
 // Why a request can't be planned.
 pub type Problem =
+  | twin_names(listing: Listing, name: Text, other_name: Text)
   | unknown_link_carrier(link: Text, carrier: Text)
   | unknown_order_carrier(order: Text, carrier: Text)
   | unknown_replacement(link: Text, order: Text)
@@ -99,6 +102,8 @@ pub type Problem =
 pub Problem is Shown {
   fn text(self) -> Text {
     match self {
+      :twin_names(listing, name, other_name) =>
+        "the {listing.name} {json.quote(name)} and {json.quote(other_name)} look the same"
       :unknown_link_carrier(link, carrier) =>
         "link {json.quote(link)} has the carrier {json.quote(carrier)}, which isn't listed"
       :unknown_order_carrier(order, carrier) =>

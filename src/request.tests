@@ -1,3 +1,4 @@
+import random
 import ./planner
 import ./samples { date }
 
@@ -264,4 +265,65 @@ test "a name is kept as it's given, and a reference has to match it exactly" {
 
   request.links[name].replaced_by = [twin]
   expect planner.plan(request) fails :unknown_replacement(_, _)
+}
+
+// Each row has the ways to write one letter. Two accents may come in either order.
+const letters: List<List<Text>> = [
+  ["u"],
+  ["U"],
+  ["u u"],
+  ["\u{fc}", "u\u{308}"],
+  ["\u{dc}", "U\u{308}"],
+  ["\u{3af}", "\u{3b9}\u{301}"],
+  ["\u{1ec7}", "\u{ea}\u{323}", "e\u{323}\u{302}", "e\u{302}\u{323}"],
+]
+
+const margins: List<Text> = [
+  "",
+  " ",
+  "  ",
+  "\t",
+  "\r\n",
+  "\u{85}",
+  "\u{a0}",
+  "\u{202f}",
+  "\u{3000}",
+]
+
+fn spell(edit rng: random.Rng, word: [Int]) -> Text {
+  var name = copy margins[rng.below(margins.size)]
+  for letter in word { name += letters[letter][rng.below(letters[letter].size)] }
+  name + margins[rng.below(margins.size)]
+}
+
+test "a request is refused just when two of a list's names spell the same word" {
+  list = each("carriers", "links", "orders")
+  var rng = random.new(3), refused = 0
+  for _ in 0..500 {
+    var words = Map<Text, List<Int>>()
+    while words.size < 4 {
+      word = List.filled_by(rng.below(3), _ => rng.below(letters.size))
+      words[spell(edit rng, word)] = word
+    }
+
+    keys = words.keys()
+    names = keys.map(name => name[..])
+    request = match list {
+      "carriers" => request_with_names(carriers: names)
+      "links" => request_with_names(links: names)
+      else => request_with_names(orders: names)
+    }
+
+    _ = planner.plan(request) catch problem {
+      :twin_names(kind, first, second) = problem else fail problem
+      expect kind.name == list and first != second and words[first] == words[second]
+      refused += 1
+      continue
+    }
+
+    expect Set.of(words.values()).size == words.size
+  }
+
+  // The requests would show little if nearly all of them, or hardly any, had twins.
+  expect 100 <= refused <= 400
 }
