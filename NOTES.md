@@ -32,6 +32,8 @@
     nothing else, the link is excused and costs less. They're told the first such later day, unless
     the link has ended.
 16. A request gets no plan if an amount has a point between its thousands.
+17. A request gets no plan if the names of two carriers, two links or two orders differ only in white
+    space at either end, or in whether an accented letter is one character or several.
 
 ## Other rules
 - A waiver is used only if it saves at least a cent. There's no other least saving, and no longest
@@ -64,6 +66,8 @@
   or carrier, and reads the same with or without escapes. So does an unknown field, apart from its
   line and column, which are those of the file as it's written.
 - A name has to be spelled the same way everywhere, including its capitals.
+- Names also look the same if Unicode holds them to be the same text, as it does a K and the Kelvin
+  sign. White space is Unicode's too, so it includes a no-break space, but not a zero-width one.
 - A request whose totals don't fit in 64 bits of cents, or with a link that can't end by 9999-12-31,
   is refused.
 - A real backbone has a few hundred links at most, so the memory for many thousands needn't be cut.

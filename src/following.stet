@@ -58,7 +58,7 @@ pub proof fn record_is_accepted(request: Request, first: Plan, later: Request) {
   require planner.plan(request) returns chosen and identical(chosen, first)
   require follows(request, first.exits, later)
 
-  claim rules.is_well_formed(later)
+  claim rules.is_sound(later)
 
   record_is_sound(request, first.exits, later)
 }

@@ -20,7 +20,7 @@ pub fn plan(request: Request) -> Plan fails Problem {
   // Every sound request gets a plan, and any other is refused for a mistake that it really has.
   claim never panics
   claim terminates
-  claim succeeds == (rules.is_well_formed(request) and rules.has_plan_that_fits(request))
+  claim succeeds == (rules.is_sound(request) and rules.has_plan_that_fits(request))
   claim if fails problem { rules.has_problem(request, problem) }
 
   claim if succeeds { is_valid_plan(request, result.exits) }

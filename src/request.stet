@@ -1,6 +1,7 @@
 // What planners supply: contracts, waiver conditions, new orders and the overlap.
 import json { Json }
 import time { Date }
+import unicode
 import ./billing { Money, MonthlyCharge, Percent }
 import ./exits
 import ./json_errors
@@ -170,7 +171,51 @@ fn check_decimal_places(written: json.Doc, list: Str, field: Str) fails json.Err
 
 // Fails with the first mistake that the types can't rule out.
 pub fn Request.validate(self) fails Problem {
-  claim succeeds == rules.is_well_formed(self)
+  claim succeeds == rules.is_sound(self)
+  claim if fails problem { rules.has_problem(self, problem) }
+
+  // Twins come first, since one may be the cause of another mistake.
+  @validate_names()
+  @validate_waivers()
+  for name, order in @orders {
+    if not @carriers.has(order.carrier) { fail Problem.unknown_order_carrier(name, order.carrier) }
+  }
+
+  for name, link in @links { @validate_link(name, link) }
+  @validate_agreements()
+}
+
+fn Request.validate_names(self) fails Problem {
+  claim succeeds == rules.names_look_different(self)
+  claim if fails problem { rules.has_problem(self, problem) }
+
+  refuse_twins(:carriers, @carriers.keys())
+  refuse_twins(:links, @links.keys())
+  refuse_twins(:orders, @orders.keys())
+}
+
+fn refuse_twins(listing: Listing, names: [Text]) fails Problem {
+  claim succeeds == rules.has_no_twins(names)
+  claim if fails problem {
+    problem is :twin_names(listed, first, second)
+      and listed == listing
+      and names.has(first)
+      and names.has(second)
+      and rules.are_twins(first, second)
+  }
+
+  var by_appearance = Map<Text, Text>()
+  for at, name in names {
+    invariant every key, seen in by_appearance { names.has(seen) and rules.appearance(seen) == key }
+    invariant every seen in names[..at] { by_appearance.get(rules.appearance(seen)) == seen }
+
+    earlier = by_appearance.get_or_insert(unicode.nfd(unicode.trim(name)), name)
+    if earlier != name { fail Problem.twin_names(listing, earlier, name) }
+  }
+}
+
+fn Request.validate_waivers(self) fails Problem {
+  claim succeeds == rules.waivers_are_offered(self)
   claim if fails problem { rules.has_problem(self, problem) }
 
   for name, carrier in @carriers {
@@ -179,13 +224,6 @@ pub fn Request.validate(self) fails Problem {
       fail Problem.empty_waiver_period(name)
     }
   }
-
-  for name, order in @orders {
-    if not @carriers.has(order.carrier) { fail Problem.unknown_order_carrier(name, order.carrier) }
-  }
-
-  for name, link in @links { @validate_link(name, link) }
-  @validate_agreements()
 }
 
 fn Request.validate_link(self, name: Text, link: Link) fails Problem {

@@ -4,7 +4,7 @@ import time { Date, DayNumber, epoch_day }
 import unicode
 import ./billing { rent_cents }
 import ./plan { Exit }
-import ./request { Link, Order, Problem, Request, Waiver }
+import ./request { Link, Listing, Order, Problem, Request, Waiver }
 
 // Both links are in service from the day when the order goes live, through the old one's last day.
 pub spec fn overlap_is_complete(request: Request, link: Link, order: Order, last_day: Int) -> Bool {
@@ -323,20 +323,23 @@ pub spec fn is_ever_offered(waiver: Waiver) -> Bool {
   any day: DayNumber { is_offered_on(waiver, day) }
 }
 
+pub spec fn waivers_are_offered(request: Request) -> Bool {
+  every _, carrier in request.carriers {
+    if carrier.waiver is some(waiver) { is_ever_offered(waiver) }
+  }
+}
+
 // Two names look the same if they differ only in white space at either end, or in whether an
 // accented letter is one character or several.
 pub spec fn appearance(name: Text) -> Text { unicode.nfd(unicode.trim(name)) }
 
-pub spec fn are_twins_in(names: [Text], name: Text, other_name: Text) -> Bool {
-  names.has(name)
-    and names.has(other_name)
-    and name != other_name
-    and appearance(name) == appearance(other_name)
+pub spec fn are_twins(name: Text, other_name: Text) -> Bool {
+  name != other_name and appearance(name) == appearance(other_name)
 }
 
 pub spec fn has_no_twins(names: [Text]) -> Bool {
   every name in names {
-    every other_name in names { not are_twins_in(names, name, other_name) }
+    every other_name in names { not are_twins(name, other_name) }
   }
 }
 
@@ -346,18 +349,20 @@ pub spec fn names_look_different(request: Request) -> Bool {
     and has_no_twins(request.orders.keys())
 }
 
-// Every name is listed and has no twin, every waiver is offered on some day, and every notice and
-// agreement can be kept.
+// Every name is listed, every waiver is offered on some day, and every notice and agreement can be
+// kept.
 pub spec fn is_well_formed(request: Request) -> Bool {
-  (every _, carrier in request.carriers {
-    if carrier.waiver is some(waiver) { is_ever_offered(waiver) }
-  })
+  waivers_are_offered(request)
     and (every _, order in request.orders { request.carriers.has(order.carrier) })
-    and names_look_different(request)
     and agreements_are_sound(request)
     and every _, link in request.links {
       names_are_listed(request, link) and notice_is_sound(request, link)
     }
+}
+
+// Planning only relies on a request being well formed. Twin names would mislead the plan's reader.
+pub spec fn is_sound(request: Request) -> Bool {
+  names_look_different(request) and is_well_formed(request)
 }
 
 pub spec fn names_are_listed(request: Request, link: Link) -> Bool {
@@ -424,12 +429,20 @@ pub spec fn has_plan_that_fits(request: Request) -> Bool {
   }
 }
 
+spec fn is_listed(request: Request, listing: Listing, name: Text) -> Bool {
+  match listing {
+    :carriers => request.carriers.has(name)
+    :links => request.links.has(name)
+    :orders => request.orders.has(name)
+  }
+}
+
 // What the problem says is true of the request, and of each link, order or carrier that it names.
 pub spec fn has_problem(request: Request, problem: Problem) -> Bool {
   match problem {
-    :twin_names(:carriers, name, twin) => are_twins_in(request.carriers.keys(), name, twin)
-    :twin_names(:links, name, twin) => are_twins_in(request.links.keys(), name, twin)
-    :twin_names(:orders, name, twin) => are_twins_in(request.orders.keys(), name, twin)
+    :twin_names(listing, name, twin) => is_listed(request, listing, name)
+      and is_listed(request, listing, twin)
+      and are_twins(name, twin)
     :unknown_link_carrier(name, carrier) => request.links.get(name) is some(link)
       and link.carrier == carrier
       and not request.carriers.has(carrier)

@@ -37,9 +37,9 @@ spec fn is_better_off(before: Exit, after: Exit) -> Bool {
 
 // A later last day is never a mistake in the request.
 pub proof fn later_day_is_accepted(request: Request, at: Int, last_day: Date, moved: Request) {
-  require rules.is_well_formed(request), puts_back(request, at, last_day, moved)
+  require rules.is_sound(request), puts_back(request, at, last_day, moved)
 
-  claim rules.is_well_formed(moved)
+  claim rules.is_sound(moved)
 }
 
 pub proof fn needed_day_keeps_the_waiver(
