@@ -227,6 +227,5 @@ proof fn top_score_settles_the_tie(
 
   // The first search's pairing loses less than a stake by borrowing, so the rival leaves none out.
   best_has_full_score(market, gains, own_columns, scores, market.column_of)
-  prove borrower_count(own_columns, market.column_of) <= gains.size
   high_score_is_best(market, gains, own_columns, scores, rival)
 }

@@ -279,6 +279,7 @@ proof fn raising_opens_the_chain(
   claim after.is_ready_for(gains, search.new_row)
   claim search.has_open_chain(after, gains)
 
+  // Only the rows that the search reached give up any profit.
   prove every row in 0..gains.size {
     before.profits[row] - after.profits[row]
       == if search.has_reached(before, row) {
