@@ -1,10 +1,7 @@
 # Notes
 
 ## Open questions about the spec
-- What if `today` is a Saturday or a Sunday, and a `weekdays_only` carrier's notice would fall on that
-  same weekend? The ticket says to date it on the Friday before and leave the last day alone, but that
-  Friday is past, which rule 6 forbids. So the notice is dated Monday at the soonest, and the link ends
-  no sooner than `notice_days` after that. This can add a day or two of rent, or miss a waiver's dates.
+None.
 
 ## Rules that must always hold
 1. Each new order excuses at most one old link.

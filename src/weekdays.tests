@@ -122,11 +122,15 @@ test "on a weekend, a notice that isn't due until the next one still moves to it
   expect dates_of(exit) == "2027-04-30 to 2027-05-31"
 }
 
-test "waiting for Monday can miss a waiver's window" {
+test "waiting for Monday can miss a waiver's window, or the end of its offer" {
   var request = request_for(route, may_order, "2027-05-01")
-  request.carriers["A"].waiver = Waiver { min_value_percent: 100, window_days: 30 }
+  request.carriers["A"].waiver = each(
+    Waiver { min_value_percent: 100, window_days: 30 },
+    Waiver { min_value_percent: 100, valid_until: date("2027-05-31") },
+  )
   exit = planner.plan(request).exits[0]
   expect dates_of(exit) == "2027-05-03 to 2027-06-02" and exit.exit_fee == 32_800
+  expect exit.cost() == 35_903.23
 }
 
 test "the calendar starts on a Saturday, and the wait for Monday can pass its end" {
