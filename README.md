@@ -42,11 +42,22 @@ Build a `Request`, or read one with `Request.from_json`, and call `commitments.p
 returns a `Plan`, or fails with a `Problem`. [examples/one_link.stet](examples/one_link.stet) is a
 whole program, and [src/plan.stet](src/plan.stet) describes the result.
 
+`Request.from_json` fails with a `json.Error`. Print that with `commitments.explain`, since its own
+text cuts a name short at about 1,000 bytes.
+
 ## The request
 
 `carriers`, `links` and `orders` are each listed by name, as in
-[examples/backbone.json](examples/backbone.json). Amounts are in one currency, with at most two
-decimal places. Fields in brackets are optional, and unknown ones are refused.
+[examples/backbone.json](examples/backbone.json). Fields in brackets are optional, and unknown ones
+are refused.
+
+- **Amounts** are in one currency, with at most two digits after the point. So `50.000` is refused,
+  as a number or as text. A number with an exponent, such as `5.0000E4`, only has to be whole cents.
+- **Percentages** are whole numbers.
+- **Names** of two carriers, two links or two orders are refused if they differ only in white space at
+  either end, or in whether an accented letter is one character or several. **Other look-alikes aren't
+  caught,** such as a Latin and a Greek `A`, or a name with an invisible character in it. Capitals and
+  accents tell names apart, and a reference has to match its name exactly.
 
 | In | Field | Meaning |
 |-|-|-|
@@ -118,10 +129,18 @@ The plan without waivers keeps your notices too, and charges every fee, even whe
 The report shows `2027-04-01 (given)`, and `N0 (agreed)` or `- (N0 agreed, not used)`. An `Exit` has
 `notice_given` and `agreed_waiver`, which the JSON leaves out where they don't apply.
 
+If a link is under notice and its agreed order goes unused, a later last day may keep the waiver. The
+report then shows `- (N1 agreed, not used; needs last day 2027-05-11)`, and the `Exit` and its JSON have
+`waiver_needs_last_day`. That's the first day on which the order would excuse the link. There's none
+if the link would cost no less then, or its last day is before `today`. The plan keeps your notice as
+it is, so ask the carrier for that day, record it and plan again.
+
 A notice is refused if its last day is too soon for `notice_days`, `needed_until` or the overlap with
 an order in `replaced_by`, as it can be after a delivery slips. The refusal gives the earliest last
-day that meets them all, for you to ask of the carrier. **That day may lose the link its waiver,** even
-an agreed one, so plan with it before you ask.
+day that meets them all, for you to ask of the carrier. If the link's agreed waiver would then need a
+later day, the refusal adds `; its agreed waiver needs 2027-05-11`, and the `Problem` has that day as
+`waiver_needs`. **No such day is given for a waiver that isn't agreed,** so plan with the new last day
+before you ask for it.
 
 An agreed order is refused unless it's listed, unspent, with the link's carrier and agreed for just
 one link.
@@ -129,11 +148,14 @@ one link.
 ## What's proved, checked and tested
 
 [src/rules.stet](src/rules.stet) states the rules, and [src/planner.stet](src/planner.stet) claims them.
-[src/following.stet](src/following.stet) has the claims about planning again.
+[src/following.stet](src/following.stet) has the claims about planning again, and
+[src/waiting.stet](src/waiting.stet) those about moving a notice.
 
 **Proved of every request:**
 - Planning comes to an end, and doesn't panic.
 - The request gets a plan unless it has one of these mistakes, and then it's always refused:
+  - Two carriers, links or orders have the same name, once Stet's library has trimmed and normalized
+    them.
   - A name isn't listed, or a waiver's `valid_until` is before its `valid_from`.
   - A notice was given after `today`, or its last day is too soon.
   - An agreed order is spent, is with another carrier or is agreed for two links.
@@ -141,7 +163,9 @@ one link.
 - A refusal names a mistake that the request really has, in the link, order or carrier that it names.
 - If a notice's last day is too soon, the refusal gives the earliest that meets `notice_days`,
   `needed_until` and the overlap with each order in `replaced_by`. The overlap with an agreed order
-  from another route isn't counted, and nor are a waiver's conditions.
+  from another route isn't counted, and nor are a waiver's conditions. The day that it adds for an
+  agreed waiver is the one that a plan would give after that move, and it adds none for an order that's
+  agreed for two links.
 
 **Proved of every plan:**
 - Every link is in it once, with its full notice, and only a given notice is dated before `today`.
@@ -174,6 +198,11 @@ is refused, and the new plan's cost is the old cost less the rent for the days b
 Links with no notice yet may get other orders and dates, for the same total. The limit of 64 bits
 applies to the new request too.
 
+**Proved of moving a notice:** say that you move it to the day that a plan says its agreed waiver
+needs, and change nothing else. Then the notice isn't refused, and the link is excused and costs less.
+If any later day would do that, you're told the first, unless the link has ended. Here too, the limit
+of 64 bits applies to the new request.
+
 **Proved of rent:** a whole calendar month costs exactly the monthly charge, any run of days in a
 month is less than a cent from its exact share, and splitting a period gains and loses no cent.
 
@@ -191,6 +220,7 @@ month is less than a cent from its exact share, and splitting a period gains and
 **Checked on every call,** as well as proved: that the search for the cheapest pairing found it, and
 so did the search for the fewest borrowed waivers at that cost.
 
-**Only tested:** reading a request from JSON, the report, the text of the JSON and of each refusal,
-the exit codes, and which days of a month get its odd cents. Four tests compare whole plans with
-a slow model that tries every date and pairing.
+**Only tested:** reading a request from JSON, which includes refusing `50.000` and giving a whole name
+in a refusal. So are the report, the text of the JSON and of each refusal, the exit codes, and which
+days of a month get its odd cents. Five tests compare whole plans with a slow model that tries every
+date and pairing.
