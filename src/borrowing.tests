@@ -3,12 +3,10 @@ import ./billing { Money, MonthlyCharge }
 import ./plan { Exit, Plan }
 import ./planner
 import ./request { Carrier, Link, Order, Request, Waiver }
-import ./samples { date, order_live_on }
+import ./samples { april_order, date, excusing_orders, order_live_on, route, route_request }
 
-const april_order = order_live_on("2027-04-01")
-
-fn route(monthly_charge: MonthlyCharge, take replaced_by: List<Text>) -> Link {
-  Link { carrier: "A", monthly_charge, term_end: date("2028-04-30"), notice_days: 30, replaced_by }
+fn link_costing(monthly_charge: MonthlyCharge, take replaced_by: List<Text>) -> Link {
+  Link { ..route, monthly_charge, replaced_by }
 }
 
 // Lists the entries in any order.
@@ -18,22 +16,17 @@ fn any_listing<T: Copy>(entries: [(Text, T)]) -> Map<Text, T> {
   Map.of_pairs(listed)
 }
 
-// The links are named R0, R1 and so on, and the plan's exits are put back in that order.
-fn plan_of(links: [Link], orders: [(Text, Order)]) -> Plan {
-  waiving = Carrier { waiver: Waiver { min_value_percent: 100 } }
-  chosen = planner.plan(Request {
-    today: date("2027-01-31"),
-    overlap_days: 30,
-    carriers: Map.of_pairs([("A", waiving), ("B", Carrier {})]),
-    links: any_listing(List.filled_by(links.size, i => ("R{i}", links[i]))),
-    orders: any_listing(orders),
-  })
-
+// The plan's exits are put back in the order of `links`.
+fn plan_in_any_listing(links: [Link], orders: [(Text, Order)]) -> Plan {
+  var request = route_request(links, today: "2027-01-31")
+  request.links = any_listing(request.links.map((name, link) => (name, link)))
+  request.orders = any_listing(orders)
+  chosen = planner.plan(request)
   Plan { ..chosen, exits: chosen.exits.sorted_by(exit => exit.link[..]) }
 }
 
 fn plan_that_ends_in_april(links: [Link], orders: [(Text, Order)]) -> Plan {
-  chosen = plan_of(links, orders)
+  chosen = plan_in_any_listing(links, orders)
   for exit in chosen.exits {
     expect (exit.notice_on, exit.last_day) == (date("2027-03-31"), date("2027-04-30"))
   }
@@ -41,11 +34,9 @@ fn plan_that_ends_in_april(links: [Link], orders: [(Text, Order)]) -> Plan {
   chosen
 }
 
-fn excusing_orders(chosen: Plan) -> List<Text?> { chosen.exits.map(exit => exit.excused_by) }
-
 test "each link is excused by its own order" {
   chosen = plan_that_ends_in_april(
-    [route(1000, ["N0"]), route(2000, ["N1"]), route(3000, ["N2"])],
+    [link_costing(1000, ["N0"]), link_costing(2000, ["N1"]), link_costing(3000, ["N2"])],
     [("N0", april_order), ("N1", april_order), ("N2", april_order)],
   )
   expect excusing_orders(chosen) == ["N0", "N1", "N2"]
@@ -54,13 +45,13 @@ test "each link is excused by its own order" {
 
 test "a spare order is left alone if the link's own will do" {
   orders: List<(Text, Order)> = [("N0", april_order), ("SPARE", order_live_on("2027-02-01"))]
-  chosen = plan_that_ends_in_april([route(3000, ["N0"])], orders)
+  chosen = plan_that_ends_in_april([link_costing(3000, ["N0"])], orders)
   expect excusing_orders(chosen) == ["N0"] and chosen.totals.double_running == 3000
 }
 
 test "if two routes have to swap orders, the others keep their own" {
   chosen = plan_that_ends_in_april(
-    [route(3000, ["N0"]), route(1000, ["N1"]), route(2000, ["N2"])],
+    [link_costing(3000, ["N0"]), link_costing(1000, ["N1"]), link_costing(2000, ["N2"])],
     [("N0", Order { ..april_order, value: 12_000 }), ("N1", april_order), ("N2", april_order)],
   )
   expect excusing_orders(chosen) == ["N1", "N0", "N2"] and chosen.totals.cost == 18_000
@@ -68,7 +59,7 @@ test "if two routes have to swap orders, the others keep their own" {
 
 // R0 is replaced by the only order, and R1 by nothing.
 fn plan_for_one_order(rival_charge: MonthlyCharge) -> Plan {
-  own = Link { ..route(3000, ["N0"]), term_end: date("2027-05-31") }
+  own = Link { ..link_costing(3000, ["N0"]), term_end: date("2027-05-31") }
   rival = Link {
     ..own,
     monthly_charge: rival_charge,
@@ -93,7 +84,7 @@ test "an order is borrowed to save one cent" {
 
 test "any of a link's replacements is its own, and two links can share one" {
   chosen = plan_that_ends_in_april(
-    [route(3000, ["N0", "N1"]), route(1000, ["N0"])],
+    [link_costing(3000, ["N0", "N1"]), link_costing(1000, ["N0"])],
     [("N0", april_order), ("N1", april_order)],
   )
   expect excusing_orders(chosen) == ["N1", "N0"] and chosen.totals.cost == 12_000
@@ -101,14 +92,14 @@ test "any of a link's replacements is its own, and two links can share one" {
 
 test "a link that has to borrow takes a spare order, and not another route's" {
   chosen = plan_that_ends_in_april(
-    [route(3000, ["N0"]), route(1000, ["N1"])],
+    [link_costing(3000, ["N0"]), link_costing(1000, ["N1"])],
     [("N0", Order { ..april_order, carrier: "B" }), ("N1", april_order), ("SPARE", april_order)],
   )
   expect excusing_orders(chosen) == ["SPARE", "N1"] and chosen.totals.cost == 12_000
 }
 
 test "a link's own order isn't used if it saves nothing" {
-  link = Link { ..route(3000, ["N0"]), exit_fee_percent: 0 }
+  link = Link { ..link_costing(3000, ["N0"]), exit_fee_percent: 0 }
   expect excusing_orders(plan_that_ends_in_april([link], [("N0", april_order)])) == [none]
 }
 
@@ -117,12 +108,12 @@ test "a link whose days are free keeps its own order, and still ends as soon as 
     ("N0", order_live_on("2027-03-20")),
     ("SPARE", order_live_on("2027-03-05")),
   ]
-  exit = plan_of([route(0.01, ["N0"])], orders).exits[0]
+  exit = plan_in_any_listing([link_costing(0.01, ["N0"])], orders).exits[0]
   expect exit.excused_by == "N0" and exit.last_day == date("2027-04-18")
 }
 
 test "at the largest charges and the longest terms, one cent still comes before borrowing" {
-  dearest = Link { ..route(1_000_000_000, []), term_end: date("9999-12-31") }
+  dearest = Link { ..link_costing(1_000_000_000, []), term_end: date("9999-12-31") }
   links = ["N0", "N1", "N2"].map(name => Link { ..dearest, replaced_by: [name] })
   vast = Order { ..april_order, value: Money.units(Int.max_value()) }
   chosen = plan_that_ends_in_april(links, [("N0", vast), ("N1", vast), ("N2", vast)])
@@ -132,5 +123,5 @@ test "at the largest charges and the longest terms, one cent still comes before 
   // Each of these links has a month's charge to save.
   own = Link { ..dearest, replaced_by: ["N0"], needed_until: date("9999-11-30") }
   rivals = [Link { ..own, monthly_charge: 999_999_999.99 }, Link { ..own, replaced_by: [] }]
-  expect excusing_orders(plan_of(rivals, [("N0", vast)])) == [none, "N0"]
+  expect excusing_orders(plan_in_any_listing(rivals, [("N0", vast)])) == [none, "N0"]
 }

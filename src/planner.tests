@@ -1,6 +1,8 @@
 import ./billing { Money }
 import ./request { Notice, Waiver }
-import ./samples { date, order_live_on, request_of, sample_link }
+import ./samples {
+  date, excusing_orders, order_live_on, plan_with_waivers, request_of, sample_link,
+}
 
 fn exit_of(link: Link, orders: [Order] = []) -> Exit { plan(request_of([link], orders)).exits[0] }
 
@@ -76,12 +78,6 @@ test "the largest total is planned, and one cent more is refused" {
   expect plan(request_of(links, [])) fails :total_too_large
 }
 
-fn plan_with_waivers(links: [Link], orders: [Order]) -> Plan {
-  plan(request_of(links, orders, Waiver { min_value_percent: 100 }))
-}
-
-fn Plan.excusing_orders(self) -> List<Text?> { @exits.map(exit => exit.excused_by) }
-
 test "a link waits out its overlap with the order that excuses it" {
   chosen = plan_with_waivers([sample_link()], [order_live_on("2027-04-21")])
   expect chosen.exits[0] == Exit {
@@ -114,13 +110,13 @@ test "an excused link still waits for the order that carries its traffic" {
 
 test "one order excuses only the link that it saves the most on" {
   links = [sample_link(), Link { ..sample_link(), monthly_charge: 2000 }, sample_link()]
-  expect plan_with_waivers(links, [order_live_on("2027-01-01")]).excusing_orders()
+  expect excusing_orders(plan_with_waivers(links, [order_live_on("2027-01-01")]))
     == [none, "N0", none]
 }
 
 test "of two links that are alike, only the first is excused" {
   links = [sample_link(), sample_link()]
-  expect plan_with_waivers(links, [order_live_on("2027-01-01")]).excusing_orders() == ["N0", none]
+  expect excusing_orders(plan_with_waivers(links, [order_live_on("2027-01-01")])) == ["N0", none]
 }
 
 // Its one cent falls due on a month's last day, and its other days are free.
@@ -134,16 +130,16 @@ test "of two orders that save the same, a link takes the one that ends it sooner
 
 test "a spent order isn't taken to end a link sooner" {
   orders = [order_live_on("2027-01-20"), Order { ..order_live_on("2027-01-05"), spent: true }]
-  expect plan_with_waivers([penny_link], orders).excusing_orders() == ["N0"]
+  expect excusing_orders(plan_with_waivers([penny_link], orders)) == ["N0"]
 }
 
 test "no agreement is broken to end a link sooner" {
   orders = [order_live_on("2027-01-20"), order_live_on("2027-01-05")]
   bound = Link { ..penny_link, agreed_waiver: "N0" }
-  expect plan_with_waivers([bound], orders).excusing_orders() == ["N0"]
+  expect excusing_orders(plan_with_waivers([bound], orders)) == ["N0"]
 
   holder = Link { ..sample_link(), exit_fee_percent: 0, agreed_waiver: "N1" }
-  expect plan_with_waivers([penny_link, holder], orders).excusing_orders() == ["N0", none]
+  expect excusing_orders(plan_with_waivers([penny_link, holder], orders)) == ["N0", none]
 }
 
 test "an order that one link gives up can end another sooner" {
@@ -155,7 +151,7 @@ test "an order that one link gives up can end another sooner" {
     order_live_on("2027-01-20"),
     Order { ..order_live_on("2027-01-01"), value: 0.06 },
   ]
-  expect plan_with_waivers([long, short], orders).excusing_orders() == ["N0", "N2"]
+  expect excusing_orders(plan_with_waivers([long, short], orders)) == ["N0", "N2"]
 }
 
 test "the largest single saving is given up where that saves more in all" {
@@ -164,10 +160,10 @@ test "the largest single saving is given up where that saves more in all" {
   long = Link { ..sample_link(), term_end: date("2030-12-31"), exit_fee_percent: 25 }
   orders = [order_live_on("2027-01-01"), Order { ..order_live_on("2027-02-19"), value: 12_000 }]
   chosen = plan_with_waivers([short, long], orders)
-  expect chosen.excusing_orders() == ["N1", "N0"] and chosen.saving == 23_750
+  expect excusing_orders(chosen) == ["N1", "N0"] and chosen.saving == 23_750
 }
 
-fn refusal_of(request: Request) -> Problem? {
+fn problem_with(request: Request) -> Problem? {
   _ = plan(request) catch problem { return problem }
   none
 }
@@ -235,7 +231,7 @@ test "any request is planned, unless its dates are impossible" (
   if waiver.valid_from is some(opens) and waiver.valid_until is some(closes) and closes < opens {
     expect plan(request) fails :empty_waiver_period("A")
   } else if not mistakes.is_empty() {
-    expect refusal_of(request) is some(problem) and mistakes.has(problem)
+    expect problem_with(request) is some(problem) and mistakes.has(problem)
   } else {
     expect plan(request).exits.all(exit => exit.double_running <= exit.rent)
   }

@@ -1,49 +1,16 @@
 // Planning again, with a request that records what's already done.
 import json
-import time { Date }
 import ./plan { Exit, Plan }
 import ./planner
 import ./report
 import ./request { Carrier, Link, Notice, Order, Request, Waiver }
-import ./samples { date, order_live_on }
-
-const april_order = order_live_on("2027-04-01")
-
-const route = Link {
-  carrier: "A",
-  monthly_charge: 3000,
-  term_end: date("2028-04-30"),
-  notice_days: 30,
-  replaced_by: ["N0"],
-}
-
-fn notice(given_on: Str, last_day: Str) -> Notice {
-  Notice { given_on: date(given_on), last_day: date(last_day) }
-}
-
-const under_notice = Link { ..route, notice: notice("2027-03-31", "2027-04-30") }
-const agreed = Link { ..under_notice, agreed_waiver: "N0" }
-
-// The links are named R0, R1 and so on, and the orders N0 and SPARE.
-fn plan_of(
-  links: [Link],
-  orders: [Order] = [april_order],
-  today: Str = "2027-04-15",
-  valid_until: Date? = none,
-) -> Plan {
-  waiving = Carrier { waiver: Waiver { min_value_percent: 100, valid_until } }
-  order_names: List<Text> = ["N0", "SPARE"]
-  planner.plan(Request {
-    today: date(today),
-    overlap_days: 30,
-    carriers: Map.of_pairs([("A", waiving), ("B", Carrier {})]),
-    links: Map.of_pairs(List.filled_by(links.size, i => ("R{i}", links[i]))),
-    orders: Map.of_pairs(List.filled_by(orders.size, i => (order_names[i], orders[i]))),
-  })
+import ./samples {
+  agreed, april_order, date, full_waiver, order_live_on, outcome_of, report_row, route, route_plan,
+  route_request, small_order, under_notice, with_notice,
 }
 
 test "a spent order excuses nothing, but still counts for overlap and double-running" {
-  exit = plan_of([route], [Order { ..order_live_on("2027-06-01"), spent: true }]).exits[0]
+  exit = route_plan([route], [Order { ..order_live_on("2027-06-01"), spent: true }]).exits[0]
   expect exit.excused_by is none and exit.last_day == date("2027-06-30")
   expect exit.rent == 7500 and exit.double_running == 3000 and exit.exit_fee == 30_000
 }
@@ -60,76 +27,74 @@ test "a link under notice keeps both dates, and is excused unless the order is s
     exit_fee: 0,
   }
 
-  chosen = plan_of([under_notice])
+  chosen = route_plan([under_notice])
   expect chosen.exits == [excused] and chosen.saving == 36_000
 
-  paying = plan_of([under_notice], [Order { ..april_order, spent: true }])
+  paying = route_plan([under_notice], [Order { ..april_order, spent: true }])
   expect paying.exits == [Exit { ..excused, excused_by: none, exit_fee: 36_000 }]
   expect paying.saving == 0
 }
 
 test "links under notice compete for a free order" {
-  chosen = plan_of([Link { ..under_notice, monthly_charge: 1000 }, under_notice])
+  chosen = route_plan([Link { ..under_notice, monthly_charge: 1000 }, under_notice])
   expect chosen.exits[1].excused_by == "N0" and chosen.totals.cost == 14_000
 }
 
 test "a link under notice can't wait even a day for an order" {
-  exit = plan_of([under_notice], [Order { ..april_order, value: 35_999.99 }]).exits[0]
+  exit = route_plan([under_notice], [Order { ..april_order, value: 35_999.99 }]).exits[0]
   expect exit.last_day == date("2027-04-30") and exit.exit_fee == 36_000
 }
 
 test "if an order slips, the notice is refused until its last day is put back" {
   orders = [order_live_on("2027-04-02")]
-  expect plan_of([under_notice], orders) fails :ends_while_needed("R0", date("2027-05-01"), none)
+  expect route_plan([under_notice], orders) fails :ends_while_needed("R0", date("2027-05-01"), none)
 
-  chosen = plan_of([Link { ..route, notice: notice("2027-03-31", "2027-05-31") }], orders)
+  chosen = route_plan([with_notice(route, "2027-03-31", "2027-05-31")], orders)
   expect chosen.exits[0].notice_on == date("2027-03-31") and chosen.exits[0].excused_by == "N0"
   expect chosen.totals.cost == 4500 and chosen.saving == 33_000
 }
 
 test "a link can take a new waiver on its last day, and no later" {
-  on_the_day = plan_of([under_notice], today: "2027-04-30")
+  on_the_day = route_plan([under_notice], today: "2027-04-30")
   expect on_the_day.exits[0].excused_by == "N0" and on_the_day.totals.cost == 0
 
-  exit = plan_of([under_notice], today: each("2027-05-01", "9999-12-31")).exits[0]
+  exit = route_plan([under_notice], today: each("2027-05-01", "9999-12-31")).exits[0]
   expect exit.rent == 0 and exit.double_running == 0 and exit.exit_fee == 36_000
 }
 
 test "notice may have been given today, but not later" {
-  expect plan_of([under_notice], today: "2027-03-31").totals.cost == 3000
-  expect plan_of([under_notice], today: "2027-03-30") fails :notice_after_today("R0")
+  expect route_plan([under_notice], today: "2027-03-31").totals.cost == 3000
+  expect route_plan([under_notice], today: "2027-03-30") fails :notice_after_today("R0")
 }
 
 test "a notice that's too short is refused, with a day that would mend all of it" {
-  short = Link { ..route, notice: notice("2027-04-01", "2027-04-30") }
-  expect plan_of([short]) fails :notice_too_short("R0", date("2027-05-01"), none)
+  short = with_notice(route, "2027-04-01", "2027-04-30")
+  expect route_plan([short]) fails :notice_too_short("R0", date("2027-05-01"), none)
 
   needed = Link { ..short, needed_until: date("2027-05-10") }
-  expect plan_of([needed]) fails :notice_too_short("R0", date("2027-05-10"), none)
+  expect route_plan([needed]) fails :notice_too_short("R0", date("2027-05-10"), none)
 }
 
 test "a notice that ends a link while it's needed is refused, even once that's past" {
   today = each("2027-04-15", "2027-12-31")
   links = [Link { ..under_notice, needed_until: date("2027-05-10") }]
-  expect plan_of(links, today: today) fails :ends_while_needed("R0", date("2027-05-10"), none)
+  expect route_plan(links, today: today) fails :ends_while_needed("R0", date("2027-05-10"), none)
 
   late = [Order { ..order_live_on("2027-04-12"), spent: each(false, true) }]
-  expect plan_of(links, late, today) fails :ends_while_needed("R0", date("2027-05-11"), none)
+  expect route_plan(links, late, today) fails :ends_while_needed("R0", date("2027-05-11"), none)
 }
 
 test "an agreed order stays with its link, though it would save more on another" {
-  chosen = plan_of([Link { ..agreed, monthly_charge: 1000 }, under_notice])
+  chosen = route_plan([Link { ..agreed, monthly_charge: 1000 }, under_notice])
   expect chosen.exits[0].excused_by == "N0" and chosen.exits[1].exit_fee == 36_000
   expect chosen.totals.cost == 38_000 and chosen.saving == 12_000
 }
 
-const small_order = Order { ..april_order, value: 33_000 }
-
 test "a link whose agreed order is too small pays its fee or waits, and takes no other" {
-  paying = plan_of([agreed], [small_order, april_order]).exits[0]
+  paying = route_plan([agreed], [small_order, april_order]).exits[0]
   expect paying.exit_fee == 36_000 and paying.excused_by is none and paying.agreed_waiver == "N0"
 
-  waiting = plan_of([Link { ..agreed, notice: none }], [small_order, april_order]).exits[0]
+  waiting = route_plan([Link { ..agreed, notice: none }], [small_order, april_order]).exits[0]
   expect (waiting.notice_on, waiting.last_day) == (date("2027-05-01"), date("2027-05-31"))
   expect waiting.excused_by == "N0" and waiting.cost() == 4500
 }
@@ -143,27 +108,30 @@ test "an agreed order that goes unused still excuses no other link" {
     agreed_waiver: "N0",
   }
 
-  chosen = plan_of([holder, route], [order_live_on("2028-03-02")])
+  chosen = route_plan([holder, route], [order_live_on("2028-03-02")])
   expect chosen.exits[0].last_day == date("2027-04-30") and chosen.exits[0].exit_fee == 18_000
   expect chosen.exits[1].last_day == date("2028-03-31") and chosen.exits[1].exit_fee == 3000
   expect chosen.totals.cost == 57_000
 }
 
 test "an agreed waiver isn't used if it saves nothing" {
-  expect plan_of([Link { ..agreed, exit_fee_percent: 0 }]).exits[0].excused_by is none
+  expect route_plan([Link { ..agreed, exit_fee_percent: 0 }]).exits[0].excused_by is none
 }
 
 test "an agreed waiver still excuses a link that has ended" {
-  chosen = plan_of([agreed], today: each("2027-05-01", "9999-12-31"))
+  chosen = route_plan([agreed], today: each("2027-05-01", "9999-12-31"))
   expect chosen.totals.cost == 0 and chosen.saving == 36_000
 }
 
 test "an agreed order has to be listed, unspent, with the link's carrier and agreed only once" {
-  expect plan_of([Link { ..agreed, agreed_waiver: "N9" }]) fails :unknown_agreed_order("R0", "N9")
+  expect route_plan([Link { ..agreed, agreed_waiver: "N9" }]) fails :unknown_agreed_order(
+    "R0",
+    "N9",
+  )
   (spent, foreign) = (Order { ..april_order, spent: true }, Order { ..april_order, carrier: "B" })
-  expect plan_of([agreed], [spent]) fails :agreed_order_spent("R0", "N0")
-  expect plan_of([agreed], [foreign]) fails :agreed_order_of_other_carrier("R0", "N0")
-  expect plan_of([agreed, route, agreed]) fails :order_agreed_twice("R0", "R2", "N0")
+  expect route_plan([agreed], [spent]) fails :agreed_order_spent("R0", "N0")
+  expect route_plan([agreed], [foreign]) fails :agreed_order_of_other_carrier("R0", "N0")
+  expect route_plan([agreed, route, agreed]) fails :order_agreed_twice("R0", "R2", "N0")
 }
 
 test "the report marks a given notice, and an agreed waiver whether or not it's used" {
@@ -182,12 +150,11 @@ test "the report marks a given notice, and an agreed waiver whether or not it's 
       "R0 2027-03-31 (given) 2027-04-30 - (N0 agreed, not used; needs last day 2027-05-31) 1,500.00",
     ),
   )
-  row = report.render(plan_of([link], [order])).lines()[1].words().list().join(" ")
-  expect row.starts_with(start)
+  expect report_row(route_plan([link], [order]), 1).starts_with(start)
 }
 
 test "the JSON has a given notice and an agreed waiver, only where they apply" {
-  chosen = plan_of([agreed, route], [small_order])
+  chosen = route_plan([agreed, route], [small_order])
   printed = chosen.to_json().words().list().join("")
   expect printed.contains(
     `"notice_given":true,"last_day":"2027-04-30","agreed_waiver":"N0",`
@@ -198,31 +165,24 @@ test "the JSON has a given notice and an agreed waiver, only where they apply" {
 }
 
 // Its own order, N0, is with a carrier that waives nothing.
-const borrower = Link { ..under_notice, agreed_waiver: "SPARE" }
+const borrower = Link { ..under_notice, agreed_waiver: "N1" }
 
 fn deliveries(own: Str, spare: Str) -> List<Order> {
   [Order { ..order_live_on(own), carrier: "B" }, order_live_on(spare)]
 }
 
-fn moved_to(link: Link, last_day: Str) -> Link {
-  Link { ..link, notice: notice("2027-03-31", last_day) }
-}
-
-fn refusal_of(links: [Link], orders: [Order], today: Str = "2027-04-15") -> Text {
-  _ = plan_of(links, orders, today) catch problem { return "{problem}" }
-  "not refused"
-}
+fn moved_to(link: Link, last_day: Str) -> Link { with_notice(link, "2027-03-31", last_day) }
 
 test "if an agreed order slips, the plan gives the last day that would keep its waiver" {
   orders = deliveries("2027-04-01", "2027-04-12")
-  paying = plan_of([borrower], orders)
+  paying = route_plan([borrower], orders)
   expect paying.exits[0].last_day == date("2027-04-30")
   expect paying.totals.exit_fees == 36_000 and paying.totals.cost == 37_500
-  expect report.render(paying).contains(" - (SPARE agreed, not used; needs last day 2027-05-11) ")
+  expect report.render(paying).contains(" - (N1 agreed, not used; needs last day 2027-05-11) ")
   expect paying.to_json().contains(`"waiver_needs_last_day": "2027-05-11"`)
 
-  excused = plan_of([moved_to(borrower, "2027-05-11")], orders)
-  expect report.render(excused).contains(" SPARE (agreed) ") and excused.totals.cost == 2564.51
+  excused = route_plan([moved_to(borrower, "2027-05-11")], orders)
+  expect report.render(excused).contains(" N1 (agreed) ") and excused.totals.cost == 2564.51
   expect not excused.to_json().contains("waiver_needs_last_day")
 }
 
@@ -233,20 +193,22 @@ test "an agreed order that's too small needs a later day, until the link or the 
     ("2027-05-01", "9999-12-31", "- (N0 agreed, not used)"),
     ("2027-04-15", "2027-05-30", "- (N0 agreed, not used)"),
   )
-  chosen = plan_of([agreed], [small_order], today, date(valid_until))
+  var request = route_request([agreed], [small_order], today)
+  request.carriers["A"].waiver = Waiver { ..full_waiver, valid_until: date(valid_until) }
+  chosen = planner.plan(request)
   expect report.render(chosen).contains(cell) and chosen.totals.exit_fees == 36_000
 }
 
 test "a later day is given only if it would cost less" {
   link = Link { ..borrower, exit_fee_percent: 50 }
   orders = deliveries("2027-04-01", "2027-10-01")
-  paying = plan_of([link], orders)
+  paying = route_plan([link], orders)
   expect report.render(paying).contains("needs last day 2027-10-30")
     and paying.totals.cost == 19_500
-  expect plan_of([moved_to(link, "2027-10-30")], orders).totals.cost == 19_403.22
+  expect route_plan([moved_to(link, "2027-10-30")], orders).totals.cost == 19_403.22
 
-  tied = plan_of([link], deliveries("2027-04-01", "2027-10-02"))
-  expect report.render(tied).contains("- (SPARE agreed, not used)")
+  tied = route_plan([link], deliveries("2027-04-01", "2027-10-02"))
+  expect report.render(tied).contains("- (N1 agreed, not used)")
 }
 
 test "a refusal adds the day that the waiver would need, once the notice had been put back" {
@@ -260,15 +222,17 @@ test "a refusal adds the day that the waiver would need, once the notice had bee
 
   // The second is too soon for notice_days as well.
   link = moved_to(borrower, each("2027-04-30", "2027-04-29"))
-  refusal = refusal_of([link], deliveries("2027-04-10", spare), today)
+  refusal = outcome_of(route_request([link], deliveries("2027-04-10", spare), today))
   expect refusal.starts_with(`link "R0" has a notice`)
   expect refusal.ends_with("the earliest last day is 2027-05-09{ending}")
 }
 
 test "another late notice doesn't hide the waiver's day, but a second link's agreement does" {
   orders = deliveries("2027-04-10", "2027-04-12")
-  expect refusal_of([borrower, under_notice], orders).ends_with("waiver needs 2027-05-11")
-  expect refusal_of([borrower, borrower], orders).ends_with("earliest last day is 2027-05-09")
+  expect outcome_of(route_request([borrower, under_notice], orders))
+    .ends_with("waiver needs 2027-05-11")
+  expect outcome_of(route_request([borrower, borrower], orders))
+    .ends_with("earliest last day is 2027-05-09")
 }
 
 test "a refusal gives no day for an agreed order that's missing, spent or another carrier's" {
@@ -279,5 +243,6 @@ test "a refusal gives no day for an agreed order that's missing, spent or anothe
     else => orders[1].carrier = "B"
   }
 
-  expect refusal_of([borrower], orders).ends_with("the earliest last day is 2027-05-09")
+  expect outcome_of(route_request([borrower], orders))
+    .ends_with("the earliest last day is 2027-05-09")
 }

@@ -1,6 +1,6 @@
 import random
 import ./planner
-import ./samples { date }
+import ./samples { april_order, date, full_waiver, outcome_of, route, route_request }
 
 const example: [u8] = embed "../examples/backbone.json"
 
@@ -43,7 +43,7 @@ test "a misspelled field, a repeated name or a forgotten replacement is refused"
 }
 
 // Returns what a caller would print if the JSON can't be read.
-fn refusal_of(source: [u8]) -> Text? {
+fn json_refusal(source: [u8]) -> Text? {
   _ = Request.from_json(source) catch e { return "{e}" }
   none
 }
@@ -61,11 +61,11 @@ test "a mistake in the JSON names its link, order or carrier, even on one line" 
     ),
   )
   source = example.replace(before, after).replace("\n", each("", "\n"))
-  expect refusal_of(source) == message
+  expect json_refusal(source) == message
 }
 
 test "a refusal spells out a name that the JSON wrote with an escape" {
-  expect refusal_of(example.replace(": 75", ": 175").replace("MIL-VIE-100G", `Z\u00fcrich`))
+  expect json_refusal(example.replace(": 75", ": 175").replace("MIL-VIE-100G", `Z\u00fcrich`))
     == `"links.Zürich.exit_fee_percent": must be 0 to 100`
 }
 
@@ -88,7 +88,7 @@ test "no field that's required can be left out" {
   )
   var tree = json.parse(example).tree()
   expect tree.remove_at(path.split('.').list()) is not none
-  expect refusal_of(tree.json()) == "\"{path}\": is needed"
+  expect json_refusal(tree.json()) == "\"{path}\": is needed"
 }
 
 test "every name has to be listed" {
@@ -141,7 +141,7 @@ test "the refusal of a last day gives the day to ask the carrier for" {
 test "a notice needs both of its dates" {
   (given, missing) = each(("given_on", "last_day"), ("last_day", "given_on"))
   source = example.replace(": 75,", ": 75, \"notice\": \{\"{given}\": \"2027-01-31\"},")
-  expect refusal_of(source) == "\"links.MIL-VIE-100G.notice.{missing}\": is needed"
+  expect json_refusal(source) == "\"links.MIL-VIE-100G.notice.{missing}\": is needed"
 }
 
 test "the refusal of an agreed waiver names the link and the order" {
@@ -158,7 +158,7 @@ test "an amount with a third place is refused, even if that's a zero" {
   written = each("50.000", `"50.000"`, "50000.000", `"3.000"`, `"50\u002e000"`, "0.000", "1.2500")
   (before, path) =
     each(("240000", "orders.GVA-MIL-400G.value"), ("2500.50", "links.HAM-CPH-10G.monthly_charge"))
-  expect refusal_of(example.replace(before, written))
+  expect json_refusal(example.replace(before, written))
     == "\"{path}\": must have at most 2 digits after the point"
 }
 
@@ -197,7 +197,7 @@ test "no number in a request can have a point between its thousands" (
     for spelling in [digits, json.quote(digits)] {
       var tree = written.tree()
       expect tree.put_at(path.map(step => step[..]), json.parse(spelling).tree())
-      expect refusal_of(tree.json()) is some(refusal)
+      expect json_refusal(tree.json()) is some(refusal)
         and refusal.starts_with("\"{path.join(".")}\": ")
     }
   }
@@ -209,36 +209,17 @@ fn request_with_names(
   links: [Str] = ["R0", "R1"],
   orders: [Str] = ["N0", "N1"],
 ) -> Request {
-  link = Link {
-    carrier: carriers[0],
-    monthly_charge: 3000,
-    term_end: date("2028-04-30"),
-    notice_days: 30,
-    replaced_by: [],
+  var request = Request { ..route_request([], []), carriers: Map() }
+  for name in carriers { request.carriers[name] = Carrier { waiver: full_waiver } }
+  for name in orders {
+    request.orders[name] = Order { ..april_order, carrier: carriers[0] }
   }
 
-  order = Order { carrier: carriers[0], value: 50_000, live_on: date("2027-04-01") }
-  carrier = Carrier { waiver: Waiver { min_value_percent: 100 } }
-  var request = Request {
-    today: date("2027-04-15"),
-    overlap_days: 30,
-    carriers: Map(),
-    links: Map(),
-    orders: Map(),
-  }
-
-  for name in carriers { request.carriers[name] = carrier }
-  for name in orders { request.orders[name] = order }
   for at, name in links {
-    request.links[name] = Link { ..link, replaced_by: [orders[at % 2]] }
+    request.links[name] = Link { ..route, carrier: carriers[0], replaced_by: [orders[at % 2]] }
   }
 
   request
-}
-
-fn outcome_of(request: Request) -> Text {
-  chosen = planner.plan(request) catch problem { return "{problem}" }
-  "costs {chosen.totals.cost}"
 }
 
 test "two orders, links or carriers whose names look the same are refused" {
