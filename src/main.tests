@@ -104,6 +104,54 @@ test "a mistake in the request exits with 1, and says where it is" with scenario
   })
 }
 
+// The owner's sample, as a planner would write it.
+const sample: Str = """
+  \{
+    "today": "2027-04-15", "overlap_days": 30,
+    "carriers": \{"A": \{"waiver": \{"min_value_percent": 100}}, "B": \{}},
+    "links": \{"R0": \{
+      "carrier": "A", "monthly_charge": 3000, "term_end": "2028-04-30", "notice_days": 30,
+      "replaced_by": ["N0"]
+    }},
+    "orders": \{"N0": \{"carrier": "A", "value": 50000, "live_on": "2027-04-01"}}
+  }
+  """
+
+test "an amount is refused first, and then twins, a replacement and an agreed order"
+    with scenarios {
+  twin = `"N0 ": {"carrier": "A", "value": 50000, "live_on": "2027-04-01"}`
+
+  // Each row has some of the sample's text, a mistake to put in its place, and the refusal.
+  mistakes: List<(Text, Text, Text)> = [
+    ("3000", `"3.000"`, `"links.R0.monthly_charge": must have at most 2 digits after the point`),
+    (`01"}`, `01"}, ` + twin, `the orders "N0" and "N0 " look the same`),
+    (`["N0"]`, `["N9"]`, `link "R0" is replaced by the order "N9", which isn't listed`),
+    (
+      `"notice_days"`,
+      `"agreed_waiver": "N8", "notice_days"`,
+      `link "R0" has the agreed order "N8", which isn't listed`,
+    ),
+  ]
+
+  mended = each(0..mistakes.size)
+  var input: Text = sample
+  for (before, after, _) in mistakes[mended..] { input = input.replace(before, after) }
+  with_tool(() => {
+    expect run_command("", input: input) == refusal(1, mistakes[mended].2)
+  })
+}
+
+test "a name with a point in it is given whole, and a percentage can't have one" with scenarios {
+  with_tool(() => {
+    no_term = sample.replace("R0", "R.0").replace(`"term_end": "2028-04-30",`, "")
+    expect run_command("", input: no_term) == refusal(1, `"links.R.0.term_end": is needed`)
+
+    fraction = sample.replace(`"notice_days"`, `"exit_fee_percent": 37.5, "notice_days"`)
+    expect run_command("", input: fraction)
+      == refusal(1, `"links.R0.exit_fee_percent": must be a whole number`)
+  })
+}
+
 test "weekdays_only moves the example's notice from a Saturday, unless it's false" with scenarios {
   marked = example.replace(`"Nordfiber": {}`, `"Nordfiber": {"weekdays_only": true}`)
   with_tool(() => {

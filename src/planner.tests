@@ -1,7 +1,8 @@
 import ./billing { Money }
 import ./request { Notice, Waiver }
 import ./samples {
-  date, excusing_orders, order_live_on, plan_with_waivers, request_of, sample_link,
+  date, excusing_orders, order_live_on, plan_with_waivers, report_row, request_of, route,
+  route_plan, sample_link,
 }
 
 fn exit_of(link: Link, orders: [Order] = []) -> Exit { plan(request_of([link], orders)).exits[0] }
@@ -106,6 +107,18 @@ test "an excused link still waits for the order that carries its traffic" {
   exit = plan_with_waivers([Link { ..sample_link(), replaced_by: ["N0"] }], orders).exits[0]
   expect exit.excused_by == "N1" and exit.last_day == date("2027-06-30")
   expect exit.double_running == 5000
+}
+
+test "with an overlap of 0, an order excuses a link that ends on its eve" {
+  chosen = route_plan([Link { ..route, overlap_days: 0 }], [order_live_on("2027-07-01")])
+  expect report_row(chosen, 1) == "R0 2027-05-31 2027-06-30 N0 7,500.00 0.00 0.00"
+  expect chosen.saving == 30_000
+}
+
+test "a replacement that's listed twice counts once" {
+  chosen = route_plan([Link { ..route, replaced_by: ["N0", "N0"] }])
+  expect report_row(chosen, 1) == "R0 2027-04-15 2027-05-15 N0 2,951.61 2,951.61 0.00"
+  expect chosen == route_plan([route])
 }
 
 test "one order excuses only the link that it saves the most on" {

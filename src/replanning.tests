@@ -246,3 +246,31 @@ test "a refusal gives no day for an agreed order that's missing, spent or anothe
   expect outcome_of(route_request([borrower], orders))
     .ends_with("the earliest last day is 2027-05-09")
 }
+
+test "a waiver's day has to be within the carrier's window" {
+  (window_days, cell) = each(
+    (60, "- (N0 agreed, not used; needs last day 2027-05-31)"),
+    (59, "- (N0 agreed, not used)"),
+  )
+  var request = route_request([agreed], [small_order])
+  request.carriers["A"].waiver = Waiver { ..full_waiver, window_days }
+  chosen = planner.plan(request)
+  expect report.render(chosen).contains(cell) and chosen.totals.cost == 37_500
+}
+
+test "a refusal for needed_until adds the waiver's day too" {
+  link = Link { ..agreed, needed_until: date("2027-05-10") }
+  expect outcome_of(route_request([link], [small_order]))
+    .ends_with("the earliest last day is 2027-05-10; its agreed waiver needs 2027-05-31")
+}
+
+test "a waiver's day follows the link's own overlap, and may be a Saturday with any carrier" {
+  link = Link { ..borrower, overlap_days: 20 }
+  var request = route_request([link], deliveries("2027-04-01", "2027-04-12"))
+  request.carriers["A"].weekdays_only = true
+  expect planner.plan(request).exits[0].waiver_needs_last_day == date("2027-05-01")
+
+  request.links["R0"] = moved_to(link, "2027-05-01")
+  excused = planner.plan(request)
+  expect report.render(excused).contains(" N1 (agreed) ") and excused.totals.cost == 1596.77
+}

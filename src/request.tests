@@ -238,6 +238,15 @@ test "capitals, accents and inner spaces tell names apart, and a link may share 
   expect outcome_of(request_with_names(names, names, names)) == "costs 5903.22"
 }
 
+test "a K and the Kelvin sign look the same, but a zero-width space tells names apart" {
+  var request = route_request([])
+  request.links = Map.of_pairs([("RK", route), ("R\u{212a}", route)])
+  expect outcome_of(request) == "the links \"RK\" and \"R\u{212a}\" look the same"
+
+  request.links = Map.of_pairs([("R0", route), ("R0\u{200b}", route)])
+  expect outcome_of(request) == "costs 40451.61"
+}
+
 test "a name is kept as it's given, and a reference has to match it exactly" {
   (name, twin) = each(("N0 ", "N0"), ("Zu\u{308}rich", "Z\u{fc}rich"))
   var request = request_with_names(links: [name], orders: [name])
