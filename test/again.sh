@@ -2,32 +2,25 @@
 # Plans 1,200 links, follows that plan for six months, and plans again.
 set -eu
 
+writer=$(cat "$(dirname "$0")/request.awk")
+
 # Prints the request on the day $1, with each notice in the report $2 that's due by then, and that
 # link's waiver. There are 900 orders, in four waves, and every link ends on a month's last day.
 request() {
-  awk -v today="$1" '
+  awk -v today="$1" "$writer"'
     /^L[0-9]/ && $2 <= today {
-      done[$1] = sprintf("\"notice\": {\"given_on\": \"%s\", \"last_day\": \"%s\"},", $2, $3)
-      if ($4 != "-") done[$1] = done[$1] sprintf("\"agreed_waiver\": \"%s\",", $4)
+      done[$1] = notice($2, $3) ($4 == "-" ? "" : field("agreed_waiver", quoted($4)))
     }
 
     END {
-      printf "{\"today\": \"%s\", \"overlap_days\": 30,", today
-      printf "\"carriers\": {\"A\": {\"waiver\": {\"min_value_percent\": 100}}}, \"links\": {"
+      add_carrier("A", full_waiver())
       for (i = 0; i < 1200; i++) {
-        printf "%s\"L%d\": {%s \"carrier\": \"A\",", (i > 0 ? "," : ""), i, done["L" i]
-        printf "\"monthly_charge\": %d, \"term_end\": \"2029-04-30\",", 2000 + i
-        printf "\"notice_days\": 80, \"replaced_by\": [\"N%d\"]}\n", i % 900
+        add_link("L" i, "A", 2000 + i, "2029-04-30", 80, "N" i % 900, done["L" i])
       }
 
-      printf "}, \"orders\": {"
       split("04 06 09 11", months)
-      for (i = 0; i < 900; i++) {
-        printf "%s\"N%d\": {\"carrier\": \"A\", \"value\": 100000,", (i > 0 ? "," : ""), i
-        printf "\"live_on\": \"2027-%s-01\"}\n", months[1 + i % 4]
-      }
-
-      print "}}"
+      for (i = 0; i < 900; i++) add_order("N" i, "A", 100000, "2027-" months[1 + i % 4] "-01")
+      print_request(today, 30)
     }' "$2"
 }
 

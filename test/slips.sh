@@ -2,28 +2,23 @@
 # 1,200 links are under notice when their agreed orders slip. Each is moved to the day that it needs.
 set -eu
 
+writer=$(cat "$(dirname "$0")/request.awk")
+
 # Prints the request, with each last day that the report $1 says is needed.
 request() {
-  awk '
+  awk "$writer"'
     /needs last day/ { needs[$1] = substr($13, 1, 10) }
 
     END {
-      printf "{\"today\": \"2027-04-15\", \"overlap_days\": 30,"
-      printf "\"carriers\": {\"A\": {\"waiver\": {\"min_value_percent\": 100}}}, \"links\": {"
+      add_carrier("A", full_waiver())
       for (i = 0; i < 1200; i++) {
-        printf "%s\"L%d\": {\"carrier\": \"A\", \"monthly_charge\": 3100,", (i > 0 ? "," : ""), i
-        printf "\"term_end\": \"2028-04-30\", \"notice_days\": 30, \"replaced_by\": [],"
-        printf "\"agreed_waiver\": \"N%d\", \"notice\": {\"given_on\": \"2027-03-31\",", i
-        printf "\"last_day\": \"%s\"}}\n", (("L" i) in needs ? needs["L" i] : "2027-04-30")
+        last_day = ("L" i) in needs ? needs["L" i] : "2027-04-30"
+        recorded = notice("2027-03-31", last_day) field("agreed_waiver", quoted("N" i))
+        add_link("L" i, "A", 3100, "2028-04-30", 30, "", recorded)
+        add_order("N" i, "A", 50000, sprintf("2027-04-%02d", 2 + i % 20))
       }
 
-      printf "}, \"orders\": {"
-      for (i = 0; i < 1200; i++) {
-        printf "%s\"N%d\": {\"carrier\": \"A\", \"value\": 50000,", (i > 0 ? "," : ""), i
-        printf "\"live_on\": \"2027-04-%02d\"}\n", 2 + i % 20
-      }
-
-      print "}}"
+      print_request("2027-04-15", 30)
     }' "$1"
 }
 

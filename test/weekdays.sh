@@ -2,28 +2,23 @@
 # Plans 1,200 links, with and without weekdays_only on one of their two carriers.
 set -eu
 
+writer=$(cat "$(dirname "$0")/request.awk")
+
 # Today is a Monday. Link i is needed until day i % 28 + 1 of March 2027, which starts on a Monday,
 # and its notice falls on the same day of February, which does too.
 request() {
-  awk -v mark="$1" 'BEGIN {
-    printf "{\"today\": \"2027-01-04\", \"overlap_days\": 30, \"carriers\": {\"B\": {},"
-    printf "\"A\": {\"weekdays_only\": %s, \"waiver\": {\"min_value_percent\": 100}}},", mark
-    printf "\"links\": {"
-    for (i = 0; i < 1200; i++) {
-      printf "%s\"L%d\": {\"carrier\": \"%s\",", (i > 0 ? "," : ""), i, (i % 3 ? "A" : "B")
-      printf "\"monthly_charge\": %d, \"term_end\": \"2029-04-30\",", 2000 + i
-      printf "\"notice_days\": 28, \"needed_until\": \"2027-03-%02d\",", i % 28 + 1
-      printf "\"replaced_by\": [\"N%d\"]}\n", i % 600
-    }
+  awk -v mark="$1" "$writer"'
+    BEGIN {
+      add_carrier("B")
+      add_carrier("A", field("weekdays_only", mark) full_waiver())
+      for (i = 0; i < 1200; i++) {
+        needed = field("needed_until", quoted(sprintf("2027-03-%02d", i % 28 + 1)))
+        add_link("L" i, (i % 3 ? "A" : "B"), 2000 + i, "2029-04-30", 28, "N" i % 600, needed)
+      }
 
-    printf "}, \"orders\": {"
-    for (i = 0; i < 600; i++) {
-      printf "%s\"N%d\": {\"carrier\": \"A\", \"value\": 100000,", (i > 0 ? "," : ""), i
-      print "\"live_on\": \"2027-01-15\"}"
-    }
-
-    print "}}"
-  }'
+      for (i = 0; i < 600; i++) add_order("N" i, "A", 100000, "2027-01-15")
+      print_request("2027-01-04", 30)
+    }'
 }
 
 request false | "$PROGRAM" > unmarked.txt
