@@ -7,6 +7,7 @@ import ./src/billing
 import ./src/json_errors
 import ./src/plan as plans
 import ./src/planner
+import ./src/problem
 import ./src/report
 import ./src/request as requests
 
@@ -24,8 +25,9 @@ pub type Waiver = requests.Waiver
 pub type Notice = requests.Notice
 pub type Link = requests.Link
 pub type Order = requests.Order
-pub type Listing = requests.Listing
-pub type Problem = requests.Problem
+
+pub type Listing = problem.Listing
+pub type Problem = problem.Problem
 
 pub type Plan = plans.Plan
 pub type Exit = plans.Exit

@@ -2,7 +2,7 @@
 import json { Json }
 import time { Date }
 import ./billing { Charge, Money }
-import ./request { Problem }
+import ./problem { Problem }
 
 // How one link is retired.
 pub data Exit {

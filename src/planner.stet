@@ -6,7 +6,8 @@ import ./billing
 import ./exits
 import ./matching { Gain }
 import ./plan { Exit, Plan, Totals }
-import ./request { Link, Order, Problem, Request }
+import ./problem { Problem }
+import ./request { Link, Order, Request }
 import ./rules {
   borrowed_count, cost_cents, ends_earliest, is_valid_exit, is_valid_plan, rent_to, total_cents,
   uses_no_waivers,

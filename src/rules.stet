@@ -4,7 +4,8 @@ import time { Date, DayNumber, epoch_day }
 import unicode
 import ./billing { rent_cents }
 import ./plan { Exit }
-import ./request { Link, Listing, Order, Problem, Request, Waiver }
+import ./problem { Listing, Problem }
+import ./request { Link, Order, Request, Waiver }
 
 // Both links are in service from the day when the order goes live, through the old one's last day.
 pub spec fn overlap_is_complete(request: Request, link: Link, order: Order, last_day: Int) -> Bool {

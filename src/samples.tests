@@ -3,7 +3,7 @@ import time { Date }
 import ./plan { Plan }
 import ./planner
 import ./report
-import ./request { Carrier, Link, Notice, Order, Problem, Request, Waiver }
+import ./request { Carrier, Link, Notice, Order, Request, Waiver }
 
 pub fn date(text: Str) -> Date { Date.read(text) else panic("not a date") }
 
