@@ -4,12 +4,12 @@ pub module
 
 import json
 import ./src/billing
-import ./src/json_errors
 import ./src/plan as plans
 import ./src/planner
 import ./src/problem
 import ./src/report
 import ./src/request as requests
+import ./src/request_json
 
 pub type Money = billing.Money
 pub type MonthlyCharge = billing.MonthlyCharge
@@ -46,4 +46,4 @@ pub fn plan(request: Request) -> Plan fails Problem {
 pub fn render(chosen: Plan) -> Text { report.render(chosen) }
 
 // Says why `Request.from_json` failed. Unlike the error's own text, this never cuts a name short.
-pub fn explain(mistake: json.Error) -> Text { json_errors.message(mistake) }
+pub fn explain(mistake: json.Error) -> Text { request_json.explain(mistake) }

@@ -4,7 +4,7 @@ import time { Date }
 import unicode
 import ./billing { Money, MonthlyCharge, Percent }
 import ./exits
-import ./json_errors
+import ./request_json
 import ./problem { Listing, Problem }
 import ./rules
 import ./waivers
@@ -82,30 +82,7 @@ pub Request is Json
 
 // Reads a request from JSON. It refuses unknown fields and repeated names, so that a slip can't
 // drop a condition or a link unnoticed.
-pub fn Request.from_json(source: [u8]) -> Request fails json.Error {
-  request = json.decode_strict<Request>(source) catch e {
-    fail json_errors.with_whole_path(e, source)
-  }
-
-  written = json.parse(source)
-  check_decimal_places(written, "links", "monthly_charge")
-  check_decimal_places(written, "orders", "value")
-  request
-}
-
-// Money is read with any number of zeros after its cents, but 50.000 may mean fifty thousand.
-fn check_decimal_places(written: json.Doc, list: Str, field: Str) fails json.Error {
-  for entry in written.at(list).entries() {
-    amount = entry.value.at(field)
-    digits = amount.as_text() else amount.as_written()
-    (_, some(places)) = digits.cut('.') else continue
-    has_exponent = places.has('e') or places.has('E')
-    if places.size > 2 and not has_exponent {
-      mistake = amount.error("must have at most 2 digits after the point")
-      fail json_errors.with_path(mistake, "{list}.{entry.name}.{field}")
-    }
-  }
-}
+pub fn Request.from_json(source: [u8]) -> Request fails json.Error { request_json.read(source) }
 
 // Fails with the first mistake that the types can't rule out.
 pub fn Request.validate(self) fails Problem {

@@ -66,6 +66,19 @@ pub fn route_plan(
   planner.plan(route_request(links, orders, today))
 }
 
+// The request for that link and that order, as a planner would write it.
+pub const route_json: Str = """
+  \{
+    "today": "2027-04-15", "overlap_days": 30,
+    "carriers": \{"A": \{"waiver": \{"min_value_percent": 100}}, "B": \{}},
+    "links": \{"R0": \{
+      "carrier": "A", "monthly_charge": 3000, "term_end": "2028-04-30", "notice_days": 30,
+      "replaced_by": ["N0"]
+    }},
+    "orders": \{"N0": \{"carrier": "A", "value": 50000, "live_on": "2027-04-01"}}
+  }
+  """
+
 // The second sample starts on a new year, so that its amounts are easy to work out by hand.
 
 // Its notice lets it end on 2027-01-31, which leaves 11,000 of its commitment.
@@ -93,6 +106,15 @@ pub fn request_of(links: [Link], orders: [Order], waiver: Waiver? = none) -> Req
 
 pub fn plan_with_waivers(links: [Link], orders: [Order]) -> Plan {
   planner.plan(request_of(links, orders, full_waiver))
+}
+
+// The third sample is the example that comes with the program.
+
+pub const example: Str = embed "../examples/backbone.json"
+
+pub fn example_with(before: Str, after: Str) -> Request {
+  expect example.contains(before)
+  Request.from_json(example.replace(before, after))
 }
 
 // The rest read the answer to any request.
