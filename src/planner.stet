@@ -13,6 +13,7 @@ import ./rules {
   uses_no_waivers,
 }
 import ./ties
+import ./validation
 import ./waivers
 
 // Plans how to retire every link in the request, for the least rent and exit fees together, and
@@ -93,7 +94,7 @@ pub fn plan(request: Request) -> Plan fails Problem {
     }
   }
 
-  request.validate()
+  validation.validate(request)
   unexcused = unexcused_exits(request)
   gains = savings_table(request, unexcused)
   spec savings = gains

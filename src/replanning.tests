@@ -62,28 +62,6 @@ test "a link can take a new waiver on its last day, and no later" {
   expect exit.rent == 0 and exit.double_running == 0 and exit.exit_fee == 36_000
 }
 
-test "notice may have been given today, but not later" {
-  expect route_plan([under_notice], today: "2027-03-31").totals.cost == 3000
-  expect route_plan([under_notice], today: "2027-03-30") fails :notice_after_today("R0")
-}
-
-test "a notice that's too short is refused, with a day that would mend all of it" {
-  short = with_notice(route, "2027-04-01", "2027-04-30")
-  expect route_plan([short]) fails :notice_too_short("R0", date("2027-05-01"), none)
-
-  needed = Link { ..short, needed_until: date("2027-05-10") }
-  expect route_plan([needed]) fails :notice_too_short("R0", date("2027-05-10"), none)
-}
-
-test "a notice that ends a link while it's needed is refused, even once that's past" {
-  today = each("2027-04-15", "2027-12-31")
-  links = [Link { ..under_notice, needed_until: date("2027-05-10") }]
-  expect route_plan(links, today: today) fails :ends_while_needed("R0", date("2027-05-10"), none)
-
-  late = [Order { ..order_live_on("2027-04-12"), spent: each(false, true) }]
-  expect route_plan(links, late, today) fails :ends_while_needed("R0", date("2027-05-11"), none)
-}
-
 test "an agreed order stays with its link, though it would save more on another" {
   chosen = route_plan([Link { ..agreed, monthly_charge: 1000 }, under_notice])
   expect chosen.exits[0].excused_by == "N0" and chosen.exits[1].exit_fee == 36_000
@@ -121,17 +99,6 @@ test "an agreed waiver isn't used if it saves nothing" {
 test "an agreed waiver still excuses a link that has ended" {
   chosen = route_plan([agreed], today: each("2027-05-01", "9999-12-31"))
   expect chosen.totals.cost == 0 and chosen.saving == 36_000
-}
-
-test "an agreed order has to be listed, unspent, with the link's carrier and agreed only once" {
-  expect route_plan([Link { ..agreed, agreed_waiver: "N9" }]) fails :unknown_agreed_order(
-    "R0",
-    "N9",
-  )
-  (spent, foreign) = (Order { ..april_order, spent: true }, Order { ..april_order, carrier: "B" })
-  expect route_plan([agreed], [spent]) fails :agreed_order_spent("R0", "N0")
-  expect route_plan([agreed], [foreign]) fails :agreed_order_of_other_carrier("R0", "N0")
-  expect route_plan([agreed, route, agreed]) fails :order_agreed_twice("R0", "R2", "N0")
 }
 
 test "the report marks a given notice, and an agreed waiver whether or not it's used" {

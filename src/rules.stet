@@ -354,11 +354,19 @@ pub spec fn names_look_different(request: Request) -> Bool {
 // kept.
 pub spec fn is_well_formed(request: Request) -> Bool {
   waivers_are_offered(request)
-    and (every _, order in request.orders { request.carriers.has(order.carrier) })
+    and order_carriers_are_listed(request)
     and agreements_are_sound(request)
-    and every _, link in request.links {
-      names_are_listed(request, link) and notice_is_sound(request, link)
-    }
+    and links_are_consistent(request)
+}
+
+pub spec fn order_carriers_are_listed(request: Request) -> Bool {
+  every _, order in request.orders { request.carriers.has(order.carrier) }
+}
+
+pub spec fn links_are_consistent(request: Request) -> Bool {
+  every _, link in request.links {
+    names_are_listed(request, link) and notice_is_sound(request, link)
+  }
 }
 
 // Planning only relies on a request being well formed. Twin names would mislead the plan's reader.
@@ -401,6 +409,13 @@ pub spec fn is_first_safe_end(request: Request, link: Link, last_day: Int) -> Bo
   every day: DayNumber { is_safe_end(request, link, day) == (last_day <= day) }
 }
 
+// The link has an agreed order, and another link has agreed the same one.
+spec fn is_disputed(request: Request, name: Text, link: Link) -> Bool {
+  link.agreed_waiver is some(agreed) and any other_name, other in request.links {
+    other_name != name and other.agreed_waiver == agreed
+  }
+}
+
 // A refusal's two days are right. An order that two links have agreed is promised to neither.
 spec fn gives_days_to_ask_for(
   request: Request,
@@ -409,12 +424,12 @@ spec fn gives_days_to_ask_for(
   earliest: Int,
   needs: Date?,
 ) -> Bool {
-  is_disputed = any other_name, other in request.links {
-    other_name != name and other.agreed_waiver == link.agreed_waiver
-  }
-
   is_first_safe_end(request, link, earliest)
-    and if is_disputed { needs is none } else { is_needed_day(request, link, earliest, needs) }
+    and if is_disputed(request, name, link) {
+      needs is none
+    } else {
+      is_needed_day(request, link, earliest, needs)
+    }
 }
 
 pub spec fn can_ever_end(request: Request, link: Link) -> Bool {
@@ -440,6 +455,9 @@ spec fn is_listed(request: Request, listing: Listing, name: Text) -> Bool {
 
 // What the problem says is true of the request, and of each link, order or carrier that it names.
 pub spec fn has_problem(request: Request, problem: Problem) -> Bool {
+  // This lets a refusal be passed on without a look at each case, some of which call Unicode code.
+  opaque
+
   match problem {
     :twin_names(listing, name, twin) => is_listed(request, listing, name)
       and is_listed(request, listing, twin)

@@ -1,6 +1,10 @@
 import random
 import ./planner
-import ./samples { april_order, example_with, full_waiver, outcome_of, route, route_request }
+import ./request { Carrier, Order }
+import ./samples {
+  agreed, april_order, date, order_live_on, route_plan, under_notice, with_notice, example_with,
+  full_waiver, outcome_of, route, route_request,
+}
 
 test "every name has to be listed" {
   expect example_with(`["MIL-VIE-400G"]`, `["MIL-VIE"]`).validate() fails :unknown_replacement(
@@ -20,6 +24,39 @@ test "a waiver's period may be one day, but not less" {
   expect example_with("2027-12-31", "2026-12-31").validate() fails :empty_waiver_period(
     "Alpenlicht"
   )
+}
+
+test "notice may have been given today, but not later" {
+  expect route_plan([under_notice], today: "2027-03-31").totals.cost == 3000
+  expect route_plan([under_notice], today: "2027-03-30") fails :notice_after_today("R0")
+}
+
+test "a notice that's too short is refused, with a day that would mend all of it" {
+  short = with_notice(route, "2027-04-01", "2027-04-30")
+  expect route_plan([short]) fails :notice_too_short("R0", date("2027-05-01"), none)
+
+  needed = Link { ..short, needed_until: date("2027-05-10") }
+  expect route_plan([needed]) fails :notice_too_short("R0", date("2027-05-10"), none)
+}
+
+test "a notice that ends a link while it's needed is refused, even once that's past" {
+  today = each("2027-04-15", "2027-12-31")
+  links = [Link { ..under_notice, needed_until: date("2027-05-10") }]
+  expect route_plan(links, today: today) fails :ends_while_needed("R0", date("2027-05-10"), none)
+
+  late = [Order { ..order_live_on("2027-04-12"), spent: each(false, true) }]
+  expect route_plan(links, late, today) fails :ends_while_needed("R0", date("2027-05-11"), none)
+}
+
+test "an agreed order has to be listed, unspent, with the link's carrier and agreed only once" {
+  expect route_plan([Link { ..agreed, agreed_waiver: "N9" }]) fails :unknown_agreed_order(
+    "R0",
+    "N9",
+  )
+  (spent, foreign) = (Order { ..april_order, spent: true }, Order { ..april_order, carrier: "B" })
+  expect route_plan([agreed], [spent]) fails :agreed_order_spent("R0", "N0")
+  expect route_plan([agreed], [foreign]) fails :agreed_order_of_other_carrier("R0", "N0")
+  expect route_plan([agreed, route, agreed]) fails :order_agreed_twice("R0", "R2", "N0")
 }
 
 // The links are alike. The first is replaced by the first order, and the second by the second.
