@@ -4,7 +4,6 @@ import ./billing { Charge }
 import ./plan { Exit }
 import ./request { Link, Order, Request }
 import ./rules { rent_to }
-import ./waivers
 
 // The day at whose end the link has run beside the order for long enough.
 pub fn overlap_end(request: Request, link: Link, order: Order) -> Int {
@@ -202,7 +201,6 @@ pub fn exit_on(
   claim rules.is_valid_exit(request, link, result)
   claim result.link == name and epoch_day(result.last_day) == last_day
   claim result.excused_by == excused_by
-  claim rules.gives_needed_day(request, link, result)
 
   Exit {
     link: name,
@@ -211,7 +209,6 @@ pub fn exit_on(
     last_day: Date.from_day_number(last_day),
     excused_by,
     agreed_waiver: link.agreed_waiver,
-    waiver_needs_last_day: waivers.needed_last_day(request, link, last_day),
     rent: rent_through(request, link, last_day),
     double_running: double_running(request, link, excused_by, last_day),
     exit_fee: if excused_by is none { fee(link, last_day) } else { 0 },

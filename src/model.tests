@@ -96,7 +96,7 @@ fn with_last_day(take request: Request, name: Str, last_day: Date) -> Request {
   request
 }
 
-fn needed_day(request: Request, exit: Exit) -> Date? {
+fn model_waiver_day(request: Request, exit: Exit) -> Date? {
   if not exit.notice_given or exit.excused_by is not none or exit.last_day < request.today {
     return none
   }
@@ -119,7 +119,7 @@ fn choices_for(request: Request, name: Str) -> List<Exit> {
     cheapest = try days
       .filter_map(day => model_exit(request, name, day, excuse))
       .min_by(exit => exit.rent + exit.exit_fee)
-    Exit { ..cheapest, waiver_needs_last_day: needed_day(request, cheapest) }
+    Exit { ..cheapest, waiver_needs_last_day: model_waiver_day(request, cheapest) }
   })
 }
 
@@ -401,8 +401,9 @@ fn mend_notices(edit request: Request) -> Map<Text, Date?> {
   loop {
     _ = planner.plan(request) catch problem {
       match problem {
-        :notice_too_short(name, earliest, needs) | :ends_while_needed(name, earliest, needs) => {
-          said[name] = needs
+        :notice_too_short(name, earliest, waiver_day)
+            | :ends_while_needed(name, earliest, waiver_day) => {
+          said[name] = waiver_day
           request = with_last_day(request, name, earliest)
           continue
         }
@@ -437,7 +438,7 @@ test "after deliveries slip, a link is told the first later day that keeps its w
 
     said = mend_notices(edit request)
     for at, exit in plan_as_modeled(request).exits {
-      if said.get(exit.link) is some(needs) { expect needs == exit.waiver_needs_last_day }
+      if said.get(exit.link) is some(waiver_day) { expect waiver_day == exit.waiver_needs_last_day }
       day = exit.waiver_needs_last_day else continue
       moved = planner.plan(with_last_day(request, exit.link, day)).exits[at]
       expect moved.excused_by == exit.agreed_waiver and moved.cost() < exit.cost()

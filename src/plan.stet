@@ -17,8 +17,9 @@ pub data Exit {
   excused_by: Text?,
   // The order that the request says is agreed for it, whether or not that's used.
   agreed_waiver: Text? = none,
-  // If the link is under notice and its agreed order goes unused, this is the first later last day
-  // on which that order would excuse it. There's none if that would cost no less, or it has ended.
+  // Its waiver day. If the link is under notice and its agreed order goes unused, this is the first
+  // later last day on which that order would excuse it. There's none if that would cost no less, or
+  // it has ended.
   waiver_needs_last_day: Date? = none,
   // The rent from the day after the request's `today`, through the last day.
   rent: Charge,

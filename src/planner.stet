@@ -14,6 +14,7 @@ import ./rules {
 }
 import ./ties
 import ./validation
+import ./waiver_day
 import ./waivers
 
 // Plans how to retire every link in the request, for the least rent and exit fees together, and
@@ -39,7 +40,7 @@ pub fn plan(request: Request) -> Plan fails Problem {
 
   // No link under notice loses its agreed waiver without being told the first day that would keep
   // it for less.
-  claim if succeeds { rules.gives_needed_days(request, result.exits) }
+  claim if succeeds { rules.gives_waiver_days(request, result.exits) }
 
   // Double-running is a part of the rent, and never more than it.
   claim if succeeds {
@@ -103,6 +104,7 @@ pub fn plan(request: Request) -> Plan fails Problem {
   var chosen = paired_exits(request, unexcused, pairing)
   spec paired = chosen
   ties.end_sooner(request, edit chosen)
+  chosen = waiver_day.added_to(request, chosen)
 
   proof pairing_delivers_its_gain(request, unexcused, savings, pairing, paired)
   proof totals_are_no_worse(chosen, paired)
@@ -149,10 +151,7 @@ pub fn plan(request: Request) -> Plan fails Problem {
 fn unexcused_exits(request: Request) -> List<Exit> {
   proved require rules.is_well_formed(request)
 
-  claim if succeeds {
-    is_baseline(request, result) and rules.gives_needed_days(request, result)
-  }
-
+  claim if succeeds { is_baseline(request, result) }
   claim if fails problem {
     problem is :past_the_calendar(name)
       and request.links.get(name) is some(link)
@@ -225,7 +224,7 @@ fn columns_of_replacements(request: Request, link: Link) -> Set<Int> {
 
 fn paired_exits(request: Request, unexcused: [Exit], pairing: [Int?]) -> List<Exit> {
   proved require rules.is_well_formed(request)
-  proved require is_baseline(request, unexcused), rules.gives_needed_days(request, unexcused)
+  proved require is_baseline(request, unexcused)
   proved require matching.is_pairing(pairing, request.links.size, request.orders.size)
   proved require every at, link in request.links.entry_list() {
     if pairing[at] is some(column) {
@@ -239,7 +238,6 @@ fn paired_exits(request: Request, unexcused: [Exit], pairing: [Int?]) -> List<Ex
   claim follows_pairing(request, unexcused, pairing, result)
   claim has_pairing(request, result, pairing)
   claim only_waivers_wait(unexcused, result)
-  claim rules.gives_needed_days(request, result)
 
   links = request.links.entry_list()
   orders = request.orders.entry_list()
@@ -258,7 +256,6 @@ fn excused_exit(request: Request, link: Link, unexcused: Exit, order_name: Text)
   claim is_valid_exit(request, link, result)
   claim result.link == unexcused.link and result.excused_by == order_name
   claim makes_the_most_of(request, link, unexcused, request.orders[order_name], result)
-  claim rules.gives_needed_day(request, link, result)
 
   proof exits.rent_rises_with_time(request, link)
   earliest = unexcused.last_day.day_number()

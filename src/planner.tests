@@ -202,13 +202,13 @@ fn mistake_in_dates(request: Request, name: Str, link: Link) -> Problem? {
 
   notice = try link.notice
   if notice.last_day >= earliest { return none }
-  needs = needed_after_moving(request, link, Notice { ..notice, last_day: earliest })
-  if notice.last_day < served { return :notice_too_short(name, earliest, needs) }
-  :ends_while_needed(name, earliest, needs)
+  day = waiver_day_after_moving(request, link, Notice { ..notice, last_day: earliest })
+  if notice.last_day < served { return :notice_too_short(name, earliest, day) }
+  :ends_while_needed(name, earliest, day)
 }
 
 // The day that the link's waiver is said to need, if it's planned alone with this notice.
-fn needed_after_moving(request: Request, link: Link, notice: Notice) -> time.Date? {
+fn waiver_day_after_moving(request: Request, link: Link, notice: Notice) -> time.Date? {
   alone = Request { ..request, links: Map.of_pairs([("L", Link { ..link, notice })]) }
   chosen = plan(alone) catch :empty_waiver_period(_) { return none }
   chosen.exits[0].waiver_needs_last_day

@@ -13,7 +13,7 @@ pub type Problem =
   | empty_waiver_period(carrier: Text)
   | notice_after_today(link: Text)
   // In these two, `earliest` is the first last day that neither would refuse, and `waiver_needs` is
-  // the `waiver_needs_last_day` that the link would have if its notice named that day.
+  // the waiver day that the link would have if its notice named that day.
   | notice_too_short(link: Text, earliest: Date, waiver_needs: Date?)
   | ends_while_needed(link: Text, earliest: Date, waiver_needs: Date?)
   | unknown_agreed_order(link: Text, order: Text)
@@ -38,12 +38,12 @@ pub Problem is Shown {
         "carrier {json.quote(carrier)} has a waiver whose valid_until is before its valid_from"
       :notice_after_today(link) =>
         "link {json.quote(link)} has a notice whose given_on is after today"
-      :notice_too_short(link, earliest, waiver_needs) =>
+      :notice_too_short(link, earliest, waiver_day) =>
         "link {json.quote(link)} has a notice whose last_day is less than notice_days after its "
-          + "given_on; {days_to_ask_for(earliest, waiver_needs)}"
-      :ends_while_needed(link, earliest, waiver_needs) =>
+          + "given_on; {days_to_ask_for(earliest, waiver_day)}"
+      :ends_while_needed(link, earliest, waiver_day) =>
         "link {json.quote(link)} has a notice whose last_day is before needed_until, or before "
-          + "an overlap is complete; {days_to_ask_for(earliest, waiver_needs)}"
+          + "an overlap is complete; {days_to_ask_for(earliest, waiver_day)}"
       :unknown_agreed_order(link, order) => "{agreement(link, order)}, which isn't listed"
       :agreed_order_spent(link, order) => "{agreement(link, order)}, which is spent"
       :agreed_order_of_other_carrier(link, order) =>
@@ -56,8 +56,8 @@ pub Problem is Shown {
   }
 }
 
-fn days_to_ask_for(earliest: Date, waiver_needs: Date?) -> Text {
-  addition = if waiver_needs is some(day) { "; its agreed waiver needs {day}" } else { "" }
+fn days_to_ask_for(earliest: Date, waiver_day: Date?) -> Text {
+  addition = if waiver_day is some(day) { "; its agreed waiver needs {day}" } else { "" }
   "the earliest last day is {earliest}{addition}"
 }
 

@@ -30,8 +30,8 @@ fn exits_table(exits: [Exit]) -> Text {
 fn waiver_cell(exit: Exit) -> Text {
   agreed = exit.agreed_waiver else return exit.excused_by else "-"
   if exit.excused_by is not none { return "{agreed} (agreed)" }
-  needed = exit.waiver_needs_last_day else return "- ({agreed} agreed, not used)"
-  "- ({agreed} agreed, not used; needs last day {needed})"
+  waiver_day = exit.waiver_needs_last_day else return "- ({agreed} agreed, not used)"
+  "- ({agreed} agreed, not used; needs last day {waiver_day})"
 }
 
 fn totals_table(plan: Plan) -> Text {

@@ -298,26 +298,26 @@ pub spec fn is_worth_waiting(request: Request, link: Link, last_day: Int, later:
     and agreed_cost_cents(request, link, later) < agreed_cost_cents(request, link, last_day)
 }
 
-// `needs` is the first day that's worth waiting for, or none if no day is.
-pub spec fn is_needed_day(request: Request, link: Link, last_day: Int, needs: Date?) -> Bool {
-  (if needs is some(first) {
+// `waiver_day` is the first day that's worth waiting for, or none if no day is.
+pub spec fn is_waiver_day(request: Request, link: Link, last_day: Int, waiver_day: Date?) -> Bool {
+  (if waiver_day is some(first) {
     is_worth_waiting(request, link, last_day, epoch_day(first))
   } else {
     true
   })
     and every day: DayNumber {
       if is_worth_waiting(request, link, last_day, day) {
-        needs is some(first) and epoch_day(first) <= day
+        waiver_day is some(first) and epoch_day(first) <= day
       }
     }
 }
 
-pub spec fn gives_needed_day(request: Request, link: Link, exit: Exit) -> Bool {
-  is_needed_day(request, link, epoch_day(exit.last_day), exit.waiver_needs_last_day)
+pub spec fn gives_waiver_day(request: Request, link: Link, exit: Exit) -> Bool {
+  is_waiver_day(request, link, epoch_day(exit.last_day), exit.waiver_needs_last_day)
 }
 
-pub spec fn gives_needed_days(request: Request, exits: [Exit]) -> Bool {
-  every at, link in request.links.entry_list() { gives_needed_day(request, link.value, exits[at]) }
+pub spec fn gives_waiver_days(request: Request, exits: [Exit]) -> Bool {
+  every at, link in request.links.entry_list() { gives_waiver_day(request, link.value, exits[at]) }
 }
 
 pub spec fn is_ever_offered(waiver: Waiver) -> Bool {
@@ -422,13 +422,13 @@ spec fn gives_days_to_ask_for(
   name: Text,
   link: Link,
   earliest: Int,
-  needs: Date?,
+  waiver_day: Date?,
 ) -> Bool {
   is_first_safe_end(request, link, earliest)
     and if is_disputed(request, name, link) {
-      needs is none
+      waiver_day is none
     } else {
-      is_needed_day(request, link, earliest, needs)
+      is_waiver_day(request, link, earliest, waiver_day)
     }
 }
 
@@ -477,15 +477,15 @@ pub spec fn has_problem(request: Request, problem: Problem) -> Bool {
     :notice_after_today(name) => request.links.get(name) is some(link)
       and link.notice is some(notice)
       and epoch_day(notice.given_on) > epoch_day(request.today)
-    :notice_too_short(name, earliest, needs) => request.links.get(name) is some(link)
+    :notice_too_short(name, earliest, waiver_day) => request.links.get(name) is some(link)
       and link.notice is some(notice)
       and epoch_day(notice.last_day) - epoch_day(notice.given_on) < link.notice_days
-      and gives_days_to_ask_for(request, name, link, epoch_day(earliest), needs)
-    :ends_while_needed(name, earliest, needs) => request.links.get(name) is some(link)
+      and gives_days_to_ask_for(request, name, link, epoch_day(earliest), waiver_day)
+    :ends_while_needed(name, earliest, waiver_day) => request.links.get(name) is some(link)
       and link.notice is some(notice)
       and epoch_day(notice.last_day) - epoch_day(notice.given_on) >= link.notice_days
       and not is_safe_end(request, link, epoch_day(notice.last_day))
-      and gives_days_to_ask_for(request, name, link, epoch_day(earliest), needs)
+      and gives_days_to_ask_for(request, name, link, epoch_day(earliest), waiver_day)
     :unknown_agreed_order(name, agreed) =>
       is_agreed_for(request, name, agreed) and not request.orders.has(agreed)
     :agreed_order_spent(name, agreed) => is_agreed_for(request, name, agreed)

@@ -15,10 +15,9 @@ import ./waivers
 // its order, which may suit a link that was already passed.
 pub fn end_sooner(request: Request, edit chosen: List<Exit>) {
   proved require rules.is_well_formed(request)
-  proved require is_valid_plan(request, chosen), rules.gives_needed_days(request, chosen)
+  proved require is_valid_plan(request, chosen)
 
   claim is_valid_plan(request, chosen) and are_no_worse(chosen, old chosen)
-  claim rules.gives_needed_days(request, chosen)
   claim every at, link in request.links.values() {
     wins_its_ties(request, link, chosen[at], chosen)
   }
@@ -29,14 +28,14 @@ pub fn end_sooner(request: Request, edit chosen: List<Exit>) {
   var used = Set.of(chosen.map(exit => exit.excused_by))
   loop {
     invariant is_valid_plan(request, chosen) and are_no_worse(chosen, start)
-    invariant lists_used_orders(used, chosen) and rules.gives_needed_days(request, chosen)
+    invariant lists_used_orders(used, chosen)
     decreases days_in_service(chosen)
 
     spec days_before = days_in_service(chosen)
     var has_moved = false
     for at, link in links {
       invariant is_valid_plan(request, chosen) and are_no_worse(chosen, start)
-      invariant lists_used_orders(used, chosen) and rules.gives_needed_days(request, chosen)
+      invariant lists_used_orders(used, chosen)
       invariant days_in_service(chosen) + Int(has_moved) <= days_before
       invariant has_moved
         or every done in 0..at { wins_its_ties(request, links[done], chosen[done], chosen) }
@@ -66,7 +65,6 @@ fn sooner_exit(
 
   claim if result is some(sooner) {
     is_valid_exit(request, link, sooner)
-      and rules.gives_needed_day(request, link, sooner)
       and sooner.link == exit.link
       and epoch_day(sooner.last_day) < epoch_day(exit.last_day)
       and is_no_worse(sooner, exit)

@@ -5,7 +5,7 @@ import ./exits
 import ./problem { Listing, Problem }
 import ./request { Link, Request }
 import ./rules
-import ./waivers
+import ./waiver_day
 
 // Fails with the first mistake. Users see which that is, so keep the checks in this order.
 pub fn validate(request: Request) fails Problem {
@@ -110,17 +110,17 @@ fn check_notice(request: Request, name: Text, link: Link) fails Problem {
   earliest = Date.from_day_number(first_safe)
   if notice.last_day >= earliest { return }
 
-  waiver_needs = day_for_refusal(request, name, link, first_safe)
+  day = waiver_day_for_refusal(request, name, link, first_safe)
   if time.days_between(notice.given_on, notice.last_day) < link.notice_days {
-    fail Problem.notice_too_short(name, earliest, waiver_needs)
+    fail Problem.notice_too_short(name, earliest, day)
   }
 
-  fail Problem.ends_while_needed(name, earliest, waiver_needs)
+  fail Problem.ends_while_needed(name, earliest, day)
 }
 
 // Agreements are checked after notices, so the link's order may be agreed for another link too.
 // Then it's promised to neither.
-fn day_for_refusal(request: Request, name: Text, link: Link, earliest: DayNumber) -> Date? {
+fn waiver_day_for_refusal(request: Request, name: Text, link: Link, earliest: DayNumber) -> Date? {
   proved require request.carriers.has(link.carrier)
 
   agreed = try link.agreed_waiver
@@ -128,7 +128,7 @@ fn day_for_refusal(request: Request, name: Text, link: Link, earliest: DayNumber
     return none
   }
 
-  waivers.needed_last_day(request, link, earliest)
+  waiver_day.of_link(request, link, earliest)
 }
 
 fn check_agreed_waivers(request: Request) fails Problem {

@@ -42,7 +42,7 @@ pub proof fn later_day_is_accepted(request: Request, at: Int, last_day: Date, mo
   claim rules.is_sound(moved)
 }
 
-pub proof fn needed_day_keeps_the_waiver(
+pub proof fn waiver_day_keeps_the_waiver(
   request: Request,
   first: Plan,
   at: Int,
@@ -59,7 +59,7 @@ pub proof fn needed_day_keeps_the_waiver(
 
   claim if before.waiver_needs_last_day == last_day { is_better_off(before, after) }
   claim if is_better_off(before, after) and epoch_day(before.last_day) >= epoch_day(request.today) {
-    before.waiver_needs_last_day is some(needed) and epoch_day(needed) <= epoch_day(last_day)
+    before.waiver_needs_last_day is some(day) and epoch_day(day) <= epoch_day(last_day)
   }
 
   link = request.links.entry_list()[at].value
@@ -68,13 +68,13 @@ pub proof fn needed_day_keeps_the_waiver(
   prove second.totals.cost.units == rules.total_cents(second.exits)
   planner.agreed_waiver_is_used(request, first.exits, at)
   planner.agreed_waiver_is_used(moved, second.exits, at)
-  prove rules.is_valid_exit(request, link, before) and rules.gives_needed_day(request, link, before)
+  prove rules.is_valid_exit(request, link, before) and rules.gives_waiver_day(request, link, before)
   prove rules.is_valid_exit(moved, put_back, after)
   time.epoch_day_round_trip(last_day)
-  needed_day_suits_one_link(request, link, before, last_day, moved, put_back, after)
+  waiver_day_suits_one_link(request, link, before, last_day, moved, put_back, after)
 }
 
-proof fn needed_day_suits_one_link(
+proof fn waiver_day_suits_one_link(
   request: Request,
   link: Link,
   before: Exit,
@@ -88,7 +88,7 @@ proof fn needed_day_suits_one_link(
   require rules.is_valid_exit(request, link, before), rules.is_valid_exit(moved, put_back, after)
   require planner.uses_agreed_waiver(request, link, before),
     planner.uses_agreed_waiver(moved, put_back, after)
-  require rules.gives_needed_day(request, link, before)
+  require rules.gives_waiver_day(request, link, before)
 
   claim if before.waiver_needs_last_day == last_day { is_better_off(before, after) }
   claim if is_better_off(before, after) and epoch_day(before.last_day) >= epoch_day(request.today) {

@@ -77,23 +77,6 @@ pub fn first_excused_end(
   first_covered_day(waiver, link, order, first, last)
 }
 
-// If the link is under notice for `last_day`, and its agreed order can't excuse it then, this
-// returns the first later day on which it can. That has to cost less, and the link mustn't have
-// ended.
-pub fn needed_last_day(request: Request, link: Link, last_day: DayNumber) -> Date? {
-  proved require request.carriers.has(link.carrier)
-
-  claim rules.is_needed_day(request, link, last_day, result)
-
-  if link.notice is none or last_day < request.today.day_number() { return none }
-  proof exits.rent_rises_with_time(request, link)
-  order = try request.orders.get(try link.agreed_waiver)
-  first = try first_excused_end(request, Link { ..link, notice: none }, order, last_day)
-  cost_with_fee = exits.rent_through(request, link, last_day) + exits.fee(link, last_day)
-  if first == last_day or exits.rent_through(request, link, first) >= cost_with_fee { return none }
-  Date.from_day_number(first)
-}
-
 // A commitment shrinks with each day's rent, so an order that's too small at first may be enough
 // later. This finds that day by binary search.
 fn first_covered_day(
