@@ -97,52 +97,22 @@ pub fn plan(request: Request) -> Plan fails Problem {
 
   validation.validate(request)
   unexcused = unexcused_exits(request)
+  own_columns = own_columns_table(request)
   gains = savings_table(request, unexcused)
   spec savings = gains
-  own_columns = own_columns_table(request)
   pairing = matching.best_pairing_that_borrows_least(gains, request.orders.size, own_columns)
   var chosen = paired_exits(request, unexcused, pairing)
   spec paired = chosen
   ties.end_sooner(request, edit chosen)
-  chosen = waiver_day.added_to(request, chosen)
+  waiver_day.add_to(request, edit chosen)
 
-  proof pairing_delivers_its_gain(request, unexcused, savings, pairing, paired)
-  proof totals_are_no_worse(chosen, paired)
-  proof waivers_beat_every_fee(request, unexcused, chosen)
-  prove every other: [Exit] {
-    if is_valid_plan(request, other) { total_cents(chosen) <= total_cents(other) }
-  } by {
-    plan_saves_at_most_its_gain(request, unexcused, savings, other)
-  }
+  // The two `spec` lines above keep values for this proof. None of these lines runs.
+  proof chosen_plan_is_best(request, unexcused, savings, own_columns, pairing, paired, chosen)
+  proof amounts_add_up(request, unexcused)
+  proof amounts_add_up(request, chosen)
 
-  proof plan_saves_at_most_its_gain(request, unexcused, savings, chosen)
-  proof ending_sooner_borrows_no_more(request, unexcused, pairing, paired, chosen)
-  proof borrowers_are_borrowed_waivers(request, own_columns, pairing, paired)
-  prove every other: [Exit] {
-    if is_valid_plan(request, other) and total_cents(other) == total_cents(chosen) {
-      borrowed_count(request, chosen) <= borrowed_count(request, other)
-    }
-  } by {
-    plan_saves_at_most_its_gain(request, unexcused, savings, other)
-    borrowers_are_borrowed_waivers(request, own_columns, pairing_of(request, other), other)
-  }
-
-  prove every other: [Exit] {
-    if is_valid_plan(request, other) and uses_no_waivers(other) {
-      total_cents(unexcused) <= total_cents(other)
-    }
-  } by {
-    baseline_is_cheapest(request, unexcused, other)
-  }
-
-  proof valid_plan_keeps_the_record(request, chosen)
-  proof no_sooner_day_is_as_cheap(request, unexcused, chosen)
-  proof rents_include_double_running(request, chosen)
-  proof rents_include_double_running(request, unexcused)
   totals = Totals.of(chosen)
   without_waivers = Totals.of(unexcused)
-  prove totals.cost.units == total_cents(chosen)
-  prove without_waivers.cost.units == total_cents(unexcused)
   Plan { exits: chosen, totals, without_waivers, saving: without_waivers.cost - totals.cost }
 }
 

@@ -29,18 +29,24 @@ pub fn of_link(request: Request, link: Link, last_day: DayNumber) -> Date? {
   Date.from_day_number(first)
 }
 
-// Returns the same exits, each with its link's waiver day.
-pub fn added_to(request: Request, chosen: [Exit]) -> List<Exit> {
+// Gives each exit its link's waiver day.
+pub fn add_to(request: Request, edit chosen: List<Exit>) {
   proved require rules.links_are_consistent(request), chosen.size == request.links.size
 
-  claim differ_only_in_waiver_days(result, chosen)
-  claim rules.gives_waiver_days(request, result)
+  claim differ_only_in_waiver_days(chosen, old chosen)
+  claim rules.gives_waiver_days(request, chosen)
 
+  spec start = chosen
   links = request.links.entry_list()
-  List.filled_by(links.size, at => {
-    day = of_link(request, links[at].value, chosen[at].last_day.day_number())
-    Exit { ..chosen[at], waiver_needs_last_day: day }
-  })
+  for at, link in links {
+    invariant differ_only_in_waiver_days(chosen, start)
+    invariant every done in 0..at {
+      rules.gives_waiver_day(request, links[done].value, chosen[done])
+    }
+
+    chosen[at].waiver_needs_last_day =
+      of_link(request, link.value, chosen[at].last_day.day_number())
+  }
 }
 
 pub spec fn differ_only_in_waiver_days(after: [Exit], before: [Exit]) -> Bool {

@@ -5,6 +5,99 @@
 // So a plan that costs the same has a pairing with the same gain, which has no fewer borrowers.
 part of planner
 
+// The whole argument. Its parameters are the values that `plan` works out, and it requires what is
+// claimed of each.
+proof fn chosen_plan_is_best(
+  request: Request,
+  unexcused: [Exit],
+  savings: [List<Gain>],
+  own_columns: [Set<Int>],
+  pairing: [Int?],
+  paired: [Exit],
+  chosen: [Exit],
+) {
+  require rules.agreements_are_sound(request), is_baseline(request, unexcused)
+  require is_savings_table(request, unexcused, savings), is_own_columns_table(request, own_columns)
+  require is_best_pairing(savings, own_columns, request.orders.size, pairing)
+  require is_valid_plan(request, paired), has_pairing(request, paired, pairing)
+  require follows_pairing(request, unexcused, pairing, paired), only_waivers_wait(unexcused, paired)
+  require is_valid_plan(request, chosen), ties.are_no_worse(chosen, paired)
+  require every at, link in request.links.values() {
+    ties.wins_its_ties(request, link, chosen[at], chosen)
+  }
+
+  claim rules.keeps_what_is_recorded(request, chosen)
+  claim rules.gives_full_notice(request, chosen) and rules.suits_each_carrier(request, chosen)
+  claim rules.every_waiver_saves(request, chosen)
+  claim rules.ending_sooner_costs_more(request, chosen)
+  claim total_cents(chosen) <= total_cents(unexcused)
+  claim chosen.sum(exit => exit.exit_fee.units) <= unexcused.sum(exit => exit.exit_fee.units)
+  claim is_cheapest(request, chosen)
+  claim every other: [Exit] {
+    if is_valid_plan(request, other) and total_cents(other) == total_cents(chosen) {
+      borrowed_count(request, chosen) <= borrowed_count(request, other)
+    }
+  } by {
+    plan_saves_at_most_its_gain(request, unexcused, savings, other)
+    borrowers_are_borrowed_waivers(request, own_columns, pairing_of(request, other), other)
+  }
+
+  claim every other: [Exit] {
+    if is_valid_plan(request, other) and uses_no_waivers(other) {
+      total_cents(unexcused) <= total_cents(other)
+    }
+  } by {
+    baseline_is_cheapest(request, unexcused, other)
+  }
+
+  pairing_delivers_its_gain(request, unexcused, savings, pairing, paired)
+  totals_are_no_worse(chosen, paired)
+  waivers_beat_every_fee(request, unexcused, chosen)
+  prove every other: [Exit] {
+    if is_valid_plan(request, other) { total_cents(chosen) <= total_cents(other) }
+  } by {
+    plan_saves_at_most_its_gain(request, unexcused, savings, other)
+  }
+
+  plan_saves_at_most_its_gain(request, unexcused, savings, chosen)
+  ending_sooner_borrows_no_more(request, unexcused, pairing, paired, chosen)
+  borrowers_are_borrowed_waivers(request, own_columns, pairing, paired)
+  valid_plan_keeps_the_record(request, chosen)
+  no_sooner_day_is_as_cheap(request, unexcused, chosen)
+}
+
+spec fn is_cheapest(request: Request, chosen: [Exit]) -> Bool {
+  every other: [Exit] {
+    if is_valid_plan(request, other) { total_cents(chosen) <= total_cents(other) }
+  }
+}
+
+// Each of its pairs saves something, no pairing saves more, and none that saves as much borrows
+// less.
+spec fn is_best_pairing(
+  savings: [List<Gain>],
+  own_columns: [Set<Int>],
+  column_count: Int,
+  pairing: [Int?],
+) -> Bool {
+  gain = matching.total_gain(savings, pairing)
+  matching.is_pairing(pairing, savings.size, column_count)
+    and (every row, choice in pairing {
+      if choice is some(column) { savings[row][column] > 0 }
+    })
+    and (every other: [Int?] {
+      if matching.is_pairing(other, savings.size, column_count) {
+        matching.total_gain(savings, other) <= gain
+      }
+    })
+    and every other: [Int?] {
+      if matching.is_pairing(other, savings.size, column_count)
+          and matching.total_gain(savings, other) == gain {
+        matching.borrower_count(own_columns, pairing) <= matching.borrower_count(own_columns, other)
+      }
+    }
+}
+
 spec fn is_baseline(request: Request, unexcused: [Exit]) -> Bool {
   rules.retires_every_link(request, unexcused)
     and uses_no_waivers(unexcused)
@@ -142,13 +235,18 @@ spec fn pairing_of(request: Request, other: [Exit]) -> [Int?] {
   other.map(exit => column_of(request, exit))
 }
 
-proof fn rents_include_double_running(request: Request, all: [Exit]) {
+// This is what `Totals.of` needs, and what makes its cost the plan's.
+proof fn amounts_add_up(request: Request, all: [Exit]) {
   require rules.retires_every_link(request, all)
 
   claim every at, exit in all { exit.double_running <= exit.rent } by {
     link = request.links.entry_list()[at].value
     time.epoch_day_round_trip(exit.last_day)
     exits.double_running_is_within_rent(request, link, exit.excused_by, epoch_day(exit.last_day))
+  }
+
+  claim every totals: Totals {
+    if totals.adds_up(all) { totals.cost.units == total_cents(all) }
   }
 }
 
@@ -383,9 +481,7 @@ proof fn no_sooner_day_is_as_cheap(request: Request, unexcused: [Exit], chosen: 
     ties.wins_its_ties(request, link, chosen[at], chosen)
   }
 
-  require every other: [Exit] {
-    if is_valid_plan(request, other) { total_cents(chosen) <= total_cents(other) }
-  }
+  require is_cheapest(request, chosen)
 
   claim rules.ending_sooner_costs_more(request, chosen)
 
