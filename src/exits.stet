@@ -1,4 +1,6 @@
 // Works out when one link can end, and what that costs.
+part proofs/exits
+
 import time { Date, DayNumber, epoch_day }
 import ./billing { Charge }
 import ./plan { Exit }
@@ -96,23 +98,6 @@ pub fn rent_through(request: Request, link: Link, last_day: DayNumber) -> Charge
   billing.rent(link.monthly_charge, request.today.day_number(), last_day)
 }
 
-pub proof fn rent_rises_with_time(request: Request, link: Link) {
-  claim every day: DayNumber {
-    every later: DayNumber {
-      if day <= later { rent_to(request, link, day) <= rent_to(request, link, later) }
-    }
-  } by {
-    billing.rent_only_accrues(link.monthly_charge, day, later)
-    billing.rent_only_accrues(link.monthly_charge, epoch_day(request.today), later)
-  }
-}
-
-spec fn replacements_are_listed(request: Request, link: Link, excused_by: Text?) -> Bool {
-  every name: Text {
-    if rules.is_replacement(link, excused_by, name) { request.orders.has(name) }
-  }
-}
-
 // The first day on which an order that takes the link's traffic, or excuses its fee, is live.
 fn first_replaced_day(request: Request, link: Link, excused_by: Text?) -> DayNumber? {
   proved require replacements_are_listed(request, link, excused_by)
@@ -136,51 +121,6 @@ fn double_running(request: Request, link: Link, excused_by: Text?, last_day: Day
   proof double_running_is_one_period(request, link, excused_by, replaced_from, last_day)
   first = replaced_from else return 0
   billing.rent(link.monthly_charge, max(first - 1, request.today.day_number()), last_day)
-}
-
-proof fn double_running_is_one_period(
-  request: Request,
-  link: Link,
-  excused_by: Text?,
-  replaced_from: DayNumber?,
-  last_day: DayNumber,
-) {
-  require every day: DayNumber {
-    rules.has_live_replacement(request, link, excused_by, day)
-      == (replaced_from is some(first) and first <= day)
-  }
-
-  decreases max(last_day - epoch_day(request.today), 0)
-
-  claim rules.double_running_cents(request, link, excused_by, last_day)
-    == if replaced_from is some(first) {
-      billing.rent_cents(link.monthly_charge, max(first - 1, epoch_day(request.today)), last_day)
-    } else {
-      0
-    }
-
-  if last_day > epoch_day(request.today) {
-    double_running_is_one_period(request, link, excused_by, replaced_from, last_day - 1)
-  }
-}
-
-// Double-running is never more than the rent that it's a part of.
-pub proof fn double_running_is_within_rent(
-  request: Request,
-  link: Link,
-  excused_by: Text?,
-  last_day: DayNumber,
-) {
-  decreases max(last_day - epoch_day(request.today), 0)
-
-  claim 0
-    <= rules.double_running_cents(request, link, excused_by, last_day)
-    <= billing.rent_cents(link.monthly_charge, epoch_day(request.today), last_day)
-
-  if last_day > epoch_day(request.today) {
-    double_running_is_within_rent(request, link, excused_by, last_day - 1)
-    billing.rent_only_accrues(link.monthly_charge, last_day - 1, last_day)
-  }
 }
 
 // Returns the dates and costs of ending a link on `last_day`.

@@ -392,14 +392,6 @@ fn Market.shift_chain(edit self, search: Search, gains: ProofOnly<[List<Gain>]>)
   }
 }
 
-// No pair gains more than its row's profit plus its column's price, and none of those is negative.
-spec fn bounds_gains(gains: [List<Gain>], profits: [Int], prices: [Int], row_count: Int) -> Bool {
-  (every price in prices { price >= 0 }) and every row in 0..row_count {
-    profits[row] >= 0
-      and every column in 0..prices.size { gains[row][column] <= profits[row] + prices[column] }
-  }
-}
-
 // Checks that the pairing is one, and that it gains all the profits and prices together.
 fn is_certified(gains: [List<Gain>], column_count: Size, market: Market) -> Bool {
   require every row in gains { row.size == column_count }

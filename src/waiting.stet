@@ -1,6 +1,7 @@
 // A planner who moves a notice to the day that its waiver is said to need is better off, and no
 // sooner day would have done. Nothing here runs.
 import time { Date, epoch_day }
+import ./exits
 import ./plan { Exit, Plan }
 import ./planner
 import ./request { Link, Notice, Request }
@@ -99,7 +100,7 @@ proof fn waiver_day_suits_one_link(
   time.epoch_day_round_trip(before.last_day)
 
   // So a later day that costs less still has a fee to waive.
-  planner.rent_outruns_the_fee(link, epoch_day(before.last_day), epoch_day(last_day))
+  exits.rent_outruns_the_fee(link, epoch_day(before.last_day), epoch_day(last_day))
   prove if before.waiver_needs_last_day == last_day {
     rules.fee_cents(link, epoch_day(last_day)) > 0
   }

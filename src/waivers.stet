@@ -1,4 +1,6 @@
 // Decides whether an order can excuse a link's exit fee, and from which day.
+part proofs/waivers
+
 import time { Date, DayNumber }
 import ./billing
 import ./exits
@@ -93,16 +95,7 @@ fn first_covered_day(
     rules.has_enough_value(waiver, link, order, day) == (result is some(found) and found <= day)
   }
 
-  prove every a: DayNumber {
-    every b: DayNumber {
-      if a <= b and rules.has_enough_value(waiver, link, order, a) {
-        rules.has_enough_value(waiver, link, order, b)
-      }
-    }
-  } by {
-    stays_covered(waiver, link, order, a, b)
-  }
-
+  proof stays_covered(waiver, link, order)
   if covers(waiver, link, order, first) { return first }
   if not covers(waiver, link, order, last) { return none }
 
@@ -124,12 +117,4 @@ fn covers(waiver: Waiver, link: Link, order: Order, last_day: DayNumber) -> Bool
 
   remaining = exits.remaining_commitment(link, last_day)
   i128(order.value.units) * 100 >= i128(remaining.units) * waiver.min_value_percent
-}
-
-proof fn stays_covered(waiver: Waiver, link: Link, order: Order, day: DayNumber, later: DayNumber) {
-  claim if day <= later and rules.has_enough_value(waiver, link, order, day) {
-    rules.has_enough_value(waiver, link, order, later)
-  }
-
-  billing.rent_only_accrues(link.monthly_charge, day, later)
 }

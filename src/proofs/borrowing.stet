@@ -61,10 +61,6 @@ spec fn Market.full_score(self) -> Int {
   stake_score * (stakes(@profits).sum() + stakes(@prices).sum())
 }
 
-spec fn prices_paid(prices: [Int], pairing: [Int?], count: Int) -> Int {
-  range_list(0, count).sum(row => price_of(prices, pairing[row]))
-}
-
 // Each row gains just its profit plus its column's price, and every price is paid.
 spec fn Market.is_tight(self, gains: [List<Gain>], pairing: [Int?]) -> Bool {
   (every row in 0..gains.size {

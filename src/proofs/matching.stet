@@ -290,8 +290,21 @@ proof fn raising_opens_the_chain(
   }
 }
 
+// No pair gains more than its row's profit plus its column's price, and none of those is negative.
+spec fn bounds_gains(gains: [List<Gain>], profits: [Int], prices: [Int], row_count: Int) -> Bool {
+  (every price in prices { price >= 0 }) and every row in 0..row_count {
+    profits[row] >= 0
+      and every column in 0..prices.size { gains[row][column] <= profits[row] + prices[column] }
+  }
+}
+
 spec fn price_of(prices: [Int], choice: Int?) -> Int {
   if choice is some(column) and 0 <= column < prices.size { prices[column] } else { 0 }
+}
+
+// What the first `count` rows pay for their columns.
+spec fn prices_paid(prices: [Int], pairing: [Int?], count: Int) -> Int {
+  range_list(0, count).sum(row => price_of(prices, pairing[row]))
 }
 
 // A pairing pays each column's price at most once.
@@ -300,7 +313,7 @@ proof fn prices_are_paid_once(prices: [Int], pairing: [Int?], count: Int) {
   require every price in prices { price >= 0 }
   decreases count
 
-  claim range_list(0, count).sum(row => price_of(prices, pairing[row])) <= prices.sum()
+  claim prices_paid(prices, pairing, count) <= prices.sum()
 
   if count > 0 {
     rest = if pairing[count - 1] is some(column) { prices.with_item_at(column, 0) } else { prices }
@@ -336,7 +349,7 @@ proof fn prices_are_all_paid(prices: [Int], pairing: [Int?], holders: [Int?], co
 
   decreases count
 
-  claim range_list(0, count).sum(row => price_of(prices, pairing[row])) == prices.sum()
+  claim prices_paid(prices, pairing, count) == prices.sum()
 
   if count > 0 {
     rest = if pairing[count - 1] is some(column) { prices.with_item_at(column, 0) } else { prices }

@@ -267,32 +267,7 @@ proof fn waiting_never_pays(request: Request, link: Link, unexcused: Exit, other
   claim cost_cents(unexcused) <= cost_cents(other)
 
   time.epoch_day_round_trip(unexcused.last_day)
-  rent_outruns_the_fee(link, epoch_day(unexcused.last_day), epoch_day(other.last_day))
-}
-
-// The rent for some more days is never less than what they take off the fee.
-pub proof fn rent_outruns_the_fee(link: Link, first: DayNumber, later: DayNumber) {
-  require first <= later
-
-  claim rules.fee_cents(link, first) - rules.fee_cents(link, later)
-    <= billing.rent_cents(link.monthly_charge, first, later)
-
-  term_end = epoch_day(link.term_end)
-  billing.rent_only_accrues(link.monthly_charge, first, later)
-  billing.rent_only_accrues(link.monthly_charge, first, term_end)
-  billing.rent_only_accrues(link.monthly_charge, later, term_end)
-  billing.rent_only_accrues(link.monthly_charge, term_end, later)
-  fee_falls_no_faster(
-    rules.remaining_cents(link, first),
-    rules.remaining_cents(link, later),
-    link.exit_fee_percent,
-  )
-}
-
-proof fn fee_falls_no_faster(before: Int, after: Int, percent: billing.Percent) {
-  require 0 <= after <= before
-
-  claim (before * percent + 50) / 100 - (after * percent + 50) / 100 <= before - after
+  exits.rent_outruns_the_fee(link, epoch_day(unexcused.last_day), epoch_day(other.last_day))
 }
 
 proof fn baseline_is_cheapest(request: Request, unexcused: [Exit], other: [Exit]) {
