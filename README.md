@@ -148,8 +148,8 @@ one link.
 ## What's proved, checked and tested
 
 [src/rules.stet](src/rules.stet) states the rules, and [src/planner.stet](src/planner.stet) claims them.
-[src/following.stet](src/following.stet) has the claims about planning again, and
-[src/waiting.stet](src/waiting.stet) those about moving a notice.
+[src/proofs/replanning_keeps_the_cost.stet](src/proofs/replanning_keeps_the_cost.stet) has the claims about planning again, and
+[src/proofs/waiver_day_keeps_the_waiver.stet](src/proofs/waiver_day_keeps_the_waiver.stet) those about moving a notice.
 
 **Proved of every request:**
 - Planning comes to an end, and doesn't panic.

@@ -473,36 +473,3 @@ proof fn no_sooner_day_is_as_cheap(request: Request, unexcused: [Exit], chosen: 
     prove cost_cents(sooner) >= cost_cents(exit)
   }
 }
-
-pub spec fn uses_agreed_waiver(request: Request, link: Link, exit: Exit) -> Bool {
-  exit.exit_fee == 0 or not rules.agreed_order_excuses(request, link, epoch_day(exit.last_day))
-}
-
-// No other link can take an agreed order, so the cheapest plan uses it wherever it saves anything.
-pub proof fn agreed_waiver_is_used(request: Request, chosen: [Exit], at: Int) {
-  require rules.agreements_are_sound(request), is_valid_plan(request, chosen), 0 <= at < chosen.size
-  require every other: [Exit] {
-    if is_valid_plan(request, other) { total_cents(chosen) <= total_cents(other) }
-  }
-
-  spec link = request.links.entry_list()[at].value
-  spec last_day = epoch_day(chosen[at].last_day)
-
-  claim uses_agreed_waiver(request, link, chosen[at])
-
-  exits.double_running_is_within_rent(request, link, link.agreed_waiver, last_day)
-  if rules.agreed_order_excuses(request, link, last_day) {
-    excused = Exit {
-      ..chosen[at],
-      excused_by: link.agreed_waiver,
-      double_running: billing.Money.units(
-        rules.double_running_cents(request, link, link.agreed_waiver, last_day)
-      ),
-      exit_fee: 0,
-    }
-
-    prove is_valid_exit(request, link, excused)
-    prove is_valid_plan(request, chosen.with_item_at(at, excused))
-    prove cost_cents(chosen[at]) <= cost_cents(excused)
-  }
-}

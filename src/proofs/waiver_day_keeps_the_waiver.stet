@@ -1,11 +1,11 @@
-// A planner who moves a notice to the day that its waiver is said to need is better off, and no
-// sooner day would have done. Nothing here runs.
+// A planner who moves a notice to its waiver day is better off, and no sooner day would have done.
 import time { Date, epoch_day }
-import ./exits
-import ./plan { Exit, Plan }
-import ./planner
-import ./request { Link, Notice, Request }
-import ./rules { cost_cents }
+import ../billing
+import ../exits
+import ../plan { Exit, Plan }
+import ../planner
+import ../request { Link, Notice, Request }
+import ../rules { cost_cents, is_valid_exit, is_valid_plan, total_cents }
 
 spec fn is_put_back(link: Link, last_day: Date, put_back: Link) -> Bool {
   link.notice is some(notice)
@@ -43,7 +43,7 @@ pub proof fn later_day_is_accepted(request: Request, at: Int, last_day: Date, mo
   claim rules.is_sound(moved)
 }
 
-pub proof fn waiver_day_keeps_the_waiver(
+pub proof fn move_is_worth_it(
   request: Request,
   first: Plan,
   at: Int,
@@ -65,17 +65,17 @@ pub proof fn waiver_day_keeps_the_waiver(
 
   link = request.links.entry_list()[at].value
   put_back = moved.links.entry_list()[at].value
-  prove first.totals.cost.units == rules.total_cents(first.exits)
-  prove second.totals.cost.units == rules.total_cents(second.exits)
-  planner.agreed_waiver_is_used(request, first.exits, at)
-  planner.agreed_waiver_is_used(moved, second.exits, at)
-  prove rules.is_valid_exit(request, link, before) and rules.gives_waiver_day(request, link, before)
-  prove rules.is_valid_exit(moved, put_back, after)
+  prove first.totals.cost.units == total_cents(first.exits)
+  prove second.totals.cost.units == total_cents(second.exits)
+  agreed_waiver_is_used(request, first.exits, at)
+  agreed_waiver_is_used(moved, second.exits, at)
+  prove is_valid_exit(request, link, before) and rules.gives_waiver_day(request, link, before)
+  prove is_valid_exit(moved, put_back, after)
   time.epoch_day_round_trip(last_day)
-  waiver_day_suits_one_link(request, link, before, last_day, moved, put_back, after)
+  move_is_worth_it_for_one_link(request, link, before, last_day, moved, put_back, after)
 }
 
-proof fn waiver_day_suits_one_link(
+proof fn move_is_worth_it_for_one_link(
   request: Request,
   link: Link,
   before: Exit,
@@ -86,9 +86,8 @@ proof fn waiver_day_suits_one_link(
 ) {
   require identical(moved, Request { ..request, links: moved.links }),
     is_put_back(link, last_day, put_back)
-  require rules.is_valid_exit(request, link, before), rules.is_valid_exit(moved, put_back, after)
-  require planner.uses_agreed_waiver(request, link, before),
-    planner.uses_agreed_waiver(moved, put_back, after)
+  require is_valid_exit(request, link, before), is_valid_exit(moved, put_back, after)
+  require uses_agreed_waiver(request, link, before), uses_agreed_waiver(moved, put_back, after)
   require rules.gives_waiver_day(request, link, before)
 
   claim if before.waiver_needs_last_day == last_day { is_better_off(before, after) }
@@ -107,4 +106,37 @@ proof fn waiver_day_suits_one_link(
 
   prove rules.fee_cents(put_back, epoch_day(after.last_day))
     == rules.fee_cents(link, epoch_day(last_day))
+}
+
+spec fn uses_agreed_waiver(request: Request, link: Link, exit: Exit) -> Bool {
+  exit.exit_fee == 0 or not rules.agreed_order_excuses(request, link, epoch_day(exit.last_day))
+}
+
+// No other link can take an agreed order, so the cheapest plan uses it wherever it saves anything.
+proof fn agreed_waiver_is_used(request: Request, chosen: [Exit], at: Int) {
+  require rules.agreements_are_sound(request), is_valid_plan(request, chosen), 0 <= at < chosen.size
+  require every other: [Exit] {
+    if is_valid_plan(request, other) { total_cents(chosen) <= total_cents(other) }
+  }
+
+  spec link = request.links.entry_list()[at].value
+  spec last_day = epoch_day(chosen[at].last_day)
+
+  claim uses_agreed_waiver(request, link, chosen[at])
+
+  exits.double_running_is_within_rent(request, link, link.agreed_waiver, last_day)
+  if rules.agreed_order_excuses(request, link, last_day) {
+    excused = Exit {
+      ..chosen[at],
+      excused_by: link.agreed_waiver,
+      double_running: billing.Money.units(
+        rules.double_running_cents(request, link, link.agreed_waiver, last_day)
+      ),
+      exit_fee: 0,
+    }
+
+    prove is_valid_exit(request, link, excused)
+    prove is_valid_plan(request, chosen.with_item_at(at, excused))
+    prove cost_cents(chosen[at]) <= cost_cents(excused)
+  }
 }
