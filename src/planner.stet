@@ -3,6 +3,7 @@ part proofs/planner
 
 import time { DayNumber, epoch_day }
 import ./billing
+import ./date_ties
 import ./exits
 import ./matching { Gain }
 import ./plan { Exit, Plan, Totals }
@@ -12,7 +13,6 @@ import ./rules {
   borrowed_count, cost_cents, ends_earliest, is_valid_exit, is_valid_plan, rent_to, total_cents,
   uses_no_waivers,
 }
-import ./ties
 import ./validation
 import ./waiver_day
 import ./waivers
@@ -103,7 +103,7 @@ pub fn plan(request: Request) -> Plan fails Problem {
   pairing = matching.best_pairing_that_borrows_least(gains, request.orders.size, own_columns)
   var chosen = paired_exits(request, unexcused, pairing)
   spec paired = chosen
-  ties.end_sooner(request, edit chosen)
+  date_ties.end_sooner(request, edit chosen)
   waiver_day.add_to(request, edit chosen)
 
   // The two `spec` lines above keep values for this proof. None of these lines runs.

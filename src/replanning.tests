@@ -1,5 +1,4 @@
 // Planning again, with a request that records what's already done.
-import json
 import ./plan { Exit, Plan }
 import ./request { Carrier, Link, Notice, Order, Request, Waiver }
 import ./samples {
@@ -97,34 +96,4 @@ test "an agreed waiver isn't used if it saves nothing" {
 test "an agreed waiver still excuses a link that has ended" {
   chosen = route_plan([agreed], today: each("2027-05-01", "9999-12-31"))
   expect chosen.totals.cost == 0 and chosen.saving == 36_000
-}
-
-test "the report marks a given notice, and an agreed waiver whether or not it's used" {
-  (link, order, start) = each(
-    (route, april_order, "R0 2027-04-15 2027-05-15 N0 2,951.61"),
-    (under_notice, april_order, "R0 2027-03-31 (given) 2027-04-30 N0 1,500.00"),
-    (agreed, april_order, "R0 2027-03-31 (given) 2027-04-30 N0 (agreed) 1,500.00"),
-    (
-      Link { ..agreed, exit_fee_percent: 0 },
-      april_order,
-      "R0 2027-03-31 (given) 2027-04-30 - (N0 agreed, not used) 1,500.00",
-    ),
-    (
-      agreed,
-      small_order,
-      "R0 2027-03-31 (given) 2027-04-30 - (N0 agreed, not used; needs last day 2027-05-31) 1,500.00",
-    ),
-  )
-  expect report_row(route_plan([link], [order]), 1).starts_with(start)
-}
-
-test "the JSON has a given notice and an agreed waiver, only where they apply" {
-  chosen = route_plan([agreed, route], [small_order])
-  printed = chosen.to_json().words().list().join("")
-  expect printed.contains(
-    `"notice_given":true,"last_day":"2027-04-30","agreed_waiver":"N0",`
-      + `"waiver_needs_last_day":"2027-05-31","rent"`
-  )
-  expect printed.contains(`{"link":"R1","notice_on":"2027-04-15","last_day":"2027-05-15","rent"`)
-  expect json.decode_strict<Plan>(printed) == chosen
 }

@@ -21,9 +21,9 @@ proof fn chosen_plan_is_best(
   require is_best_pairing(savings, own_columns, request.orders.size, pairing)
   require is_valid_plan(request, paired), has_pairing(request, paired, pairing)
   require follows_pairing(request, unexcused, pairing, paired), only_waivers_wait(unexcused, paired)
-  require is_valid_plan(request, chosen), ties.are_no_worse(chosen, paired)
+  require is_valid_plan(request, chosen), date_ties.are_no_worse(chosen, paired)
   require every at, link in request.links.values() {
-    ties.wins_its_ties(request, link, chosen[at], chosen)
+    date_ties.wins_its_ties(request, link, chosen[at], chosen)
   }
 
   claim rules.keeps_what_is_recorded(request, chosen)
@@ -370,7 +370,7 @@ proof fn waivers_beat_every_fee(request: Request, unexcused: [Exit], chosen: [Ex
 }
 
 proof fn totals_are_no_worse(chosen: [Exit], paired: [Exit]) {
-  require ties.are_no_worse(chosen, paired)
+  require date_ties.are_no_worse(chosen, paired)
 
   claim total_cents(chosen) <= total_cents(paired)
   claim chosen.sum(exit => exit.exit_fee.units) <= paired.sum(exit => exit.exit_fee.units)
@@ -428,7 +428,7 @@ proof fn ending_sooner_borrows_no_more(
     is_valid_plan(request, chosen)
   require has_pairing(request, paired, pairing),
     follows_pairing(request, unexcused, pairing, paired)
-  require ties.are_no_worse(chosen, paired), total_cents(chosen) == total_cents(paired)
+  require date_ties.are_no_worse(chosen, paired), total_cents(chosen) == total_cents(paired)
 
   claim borrowed_count(request, chosen) <= borrowed_count(request, paired)
 
@@ -453,7 +453,7 @@ proof fn no_sooner_day_is_as_cheap(request: Request, unexcused: [Exit], chosen: 
   require is_baseline(request, unexcused), is_valid_plan(request, chosen)
   require only_waivers_wait(unexcused, chosen), rules.every_waiver_saves(request, chosen)
   require every at, link in request.links.values() {
-    ties.wins_its_ties(request, link, chosen[at], chosen)
+    date_ties.wins_its_ties(request, link, chosen[at], chosen)
   }
 
   require is_cheapest(request, chosen)

@@ -1,9 +1,10 @@
-// Ends each link on the earliest day that gives its cost.
+// Settles ties on dates, by ending each link on the earliest day that gives its cost. Ties on
+// borrowing are settled before this, in matching.stet.
 //
 // The pairing only compares savings. If a link costs less than a cent a day, some of its days are
 // free, so two orders can save the same on it and yet end it on different days. No order ends it
 // sooner than one of its own does for the same cost, so this never adds a borrowed waiver.
-part proofs/ties
+part proofs/date_ties
 
 import time { DayNumber, epoch_day }
 import ./billing { calendar_start }

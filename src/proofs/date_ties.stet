@@ -1,5 +1,5 @@
 // The terms in which it's proved that ending links sooner costs no more, and comes to an end.
-part of ties
+part of date_ties
 
 spec fn days_in_service(chosen: [Exit]) -> Int {
   chosen.sum(exit => exit.last_day.day_number() - calendar_start)
