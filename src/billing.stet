@@ -2,6 +2,7 @@
 part proofs/billing
 
 import time { Date, DayNumber, epoch_day }
+import ./calendar { calendar_start }
 
 // An amount in the one currency that a request uses.
 pub type Money = Decimal(2)
@@ -9,7 +10,13 @@ pub type Money = Decimal(2)
 // The limit lets a charge run through the whole calendar, of 10,000 years, and still be multiplied
 // by a percentage in 64 bits.
 pub type MonthlyCharge = Money where 0 <= it <= 1_000_000_000
+
+// Its limit is the largest monthly charge, for all of those 120,000 months.
 pub type Charge = Money where 0 <= it <= 120_000_000_000_000
+
+// The type spells this out, since with the name there, the planner isn't proved free of panics.
+pub const max_charge: Charge = 120_000_000_000_000
+
 pub type Percent = Int where 0 <= it <= 100
 
 // The cents of rent from the start of the calendar to the end of `day`. Every calendar month costs
@@ -27,9 +34,6 @@ pub spec fn accrued(monthly: MonthlyCharge, day: Int) -> Int {
 pub spec fn rent_cents(monthly: MonthlyCharge, after: Int, through: Int) -> Int {
   if through <= after { 0 } else { accrued(monthly, through) - accrued(monthly, after) }
 }
-
-// 0000-01-01, which is never charged, since rent starts on the day after a date.
-pub const calendar_start: DayNumber = -719_528
 
 fn running_total(monthly: MonthlyCharge, day: DayNumber) -> Charge {
   claim result.units == accrued(monthly, day)

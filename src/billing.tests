@@ -1,7 +1,5 @@
 fn day(text: Str) -> DayNumber { (Date.read(text) else panic("not a date")).day_number() }
 
-expect day("0000-01-01") == calendar_start
-
 test "a whole month costs the monthly charge, however long it is" {
   expect rent(1000, day("2027-01-31"), day("2027-02-28")) == 1000
   expect rent(1000, day("2028-01-31"), day("2028-02-29")) == 1000

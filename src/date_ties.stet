@@ -7,7 +7,7 @@
 part proofs/date_ties
 
 import time { DayNumber, epoch_day }
-import ./billing { calendar_start }
+import ./calendar { calendar_start }
 import ./exits
 import ./plan { Exit }
 import ./request { Link, Request }

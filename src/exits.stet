@@ -57,7 +57,7 @@ pub fn earliest_end(request: Request, link: Link) -> DayNumber? {
 
   claim every day: DayNumber {
     rules.may_end(request, link, day)
-      == (result is some(earliest) and earliest <= day and not rules.is_gone_on(link, day))
+      == (result is some(earliest) and earliest <= day and not rules.has_ended_before(link, day))
   }
 
   if link.notice is some(notice) {

@@ -53,7 +53,7 @@ pub spec fn may_end(request: Request, link: Link, last_day: Int) -> Bool {
 }
 
 // Notice has been given for a last day before this one.
-pub spec fn is_gone_on(link: Link, day: Int) -> Bool {
+pub spec fn has_ended_before(link: Link, day: Int) -> Bool {
   link.notice is some(notice) and epoch_day(notice.last_day) < day
 }
 
@@ -67,7 +67,7 @@ pub spec fn may_take(request: Request, link: Link, order_name: Text) -> Bool {
   link.agreed_waiver == order_name
     or (link.agreed_waiver is none
       and not is_agreed(request, order_name)
-      and not is_gone_on(link, epoch_day(request.today)))
+      and not has_ended_before(link, epoch_day(request.today)))
 }
 
 pub spec fn rent_to(request: Request, link: Link, day: Int) -> Int {

@@ -3,12 +3,10 @@ part proofs/waivers
 
 import time { Date, DayNumber }
 import ./billing
+import ./calendar { calendar_end }
 import ./exits
 import ./request { Link, Order, Request, Waiver }
 import ./rules
-
-// 9999-12-31
-const calendar_end: DayNumber = 2_932_896
 
 // The names of the orders that are agreed for some link.
 pub fn agreed_orders(request: Request) -> Set<Text> {
@@ -46,13 +44,13 @@ pub fn first_excused_end(
 
   claim if result is some(first) {
     earliest <= first
-      and not rules.is_gone_on(link, first)
+      and not rules.has_ended_before(link, first)
       and rules.excuses(request, link, order, first)
   }
 
   claim every day: DayNumber {
     if earliest <= day
-        and not rules.is_gone_on(link, day)
+        and not rules.has_ended_before(link, day)
         and rules.excuses(request, link, order, day) {
       result is some(first) and first <= day
     }

@@ -11,8 +11,6 @@ fn excused_from(waiver: Waiver?, order: Order = march_order) -> Text {
   "{Date.from_day_number(day)}"
 }
 
-expect Date.from_day_number(calendar_end) == date("9999-12-31")
-
 test "a fee is excused once both the notice and the overlap are complete" {
   expect excused_from(full_waiver) == "2027-03-31"
   expect excused_from(full_waiver, order_live_on("2026-06-01")) == "2027-01-31"

@@ -8,7 +8,8 @@ pub proof fn rent_only_accrues(monthly: MonthlyCharge, earlier: DayNumber, later
   time.date_round_trip_from_day(later)
 }
 
-// A whole calendar month costs exactly the monthly charge.
+// A whole calendar month costs exactly the monthly charge. The calendar's first day is left out
+// here and below. It's never charged, since rent starts on the day after a date.
 pub proof fn whole_month_costs_the_charge(monthly: MonthlyCharge, first: Date, last: Date) {
   require epoch_day(first) > calendar_start, first.year == last.year, first.month == last.month
   require first.day == 1, last.day == time.month_length(last.year, last.month)

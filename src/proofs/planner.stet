@@ -114,7 +114,7 @@ spec fn can_wait_for(
   day: Int,
 ) -> Bool {
   epoch_day(unexcused.last_day) <= day
-    and not rules.is_gone_on(link, day)
+    and not rules.has_ended_before(link, day)
     and rules.excuses(request, link, order, day)
 }
 

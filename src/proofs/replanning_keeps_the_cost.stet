@@ -1,7 +1,7 @@
 // A planner who follows a plan, and plans again, only sees its cost fall by the rent that's been
 // paid.
 import time { Date, epoch_day }
-import ../billing { Charge, Money }
+import ../billing { Charge, Money, max_charge }
 import ../exits
 import ../plan { Exit, Plan }
 import ../planner
@@ -104,7 +104,7 @@ spec fn restated_exit(request: Request, link: Link, exit: Exit) -> Exit {
 
 // A spec function needs a value for every input, though no rent is outside this range.
 spec fn as_charge(cents: Int) -> Charge {
-  if 0 <= cents <= 12_000_000_000_000_000 { Money.units(cents) } else { 0 }
+  if 0 <= cents <= max_charge.units { Money.units(cents) } else { 0 }
 }
 
 spec fn restated(request: Request, all: [Exit]) -> [Exit] {
@@ -119,7 +119,7 @@ proof fn amounts_fit(request: Request, link: Link, exit: Exit) {
   claim 0
     <= rules.double_running_cents(request, link, exit.excused_by, last_day)
     <= rules.rent_to(request, link, last_day)
-    <= 12_000_000_000_000_000
+    <= max_charge.units
 
   exits.double_running_is_within_rent(request, link, exit.excused_by, last_day)
 }
