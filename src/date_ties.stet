@@ -17,7 +17,7 @@ import ./waivers
 // Moves links to unused orders that end them sooner, until there are none. A link that moves frees
 // its order, which may suit a link that was already passed.
 pub fn end_sooner(request: Request, edit chosen: List<Exit>) {
-  proved require rules.is_well_formed(request)
+  proved require rules.is_consistent(request)
   proved require is_valid_plan(request, chosen)
 
   claim is_valid_plan(request, chosen) and are_no_worse(chosen, old chosen)
@@ -63,7 +63,7 @@ fn sooner_exit(
   agreed: Set<Text>,
 ) -> Exit? {
   proved require every name: Text { agreed.has(name) == rules.is_agreed(request, name) }
-  proved require rules.names_are_listed(request, link), rules.notice_is_sound(request, link)
+  proved require rules.names_are_listed(request, link), rules.notice_can_be_kept(request, link)
   proved require is_valid_exit(request, link, exit)
 
   claim if result is some(sooner) {

@@ -53,7 +53,7 @@ fn notice_date(request: Request, link: Link, last_day: DayNumber) -> Date {
 
 // Returns the first day on which the link may end, or none if that's past the calendar's end.
 pub fn earliest_end(request: Request, link: Link) -> DayNumber? {
-  proved require rules.names_are_listed(request, link), rules.notice_is_sound(request, link)
+  proved require rules.names_are_listed(request, link), rules.notice_can_be_kept(request, link)
 
   claim every day: DayNumber {
     rules.may_end(request, link, day)

@@ -20,10 +20,10 @@ import ./waivers
 // Plans how to retire every link in the request, for the least rent and exit fees together, and
 // then for the fewest waivers that borrow another route's order.
 pub fn plan(request: Request) -> Plan fails Problem {
-  // Every sound request gets a plan, and any other is refused for a mistake that it really has.
+  // Every request with no mistake gets a plan, and any other is refused for one that it really has.
   claim never panics
   claim terminates
-  claim succeeds == (rules.is_sound(request) and rules.has_plan_that_fits(request))
+  claim succeeds == (rules.passes_validation(request) and rules.has_plan_that_fits(request))
   claim if fails problem { rules.has_problem(request, problem) }
 
   claim if succeeds { is_valid_plan(request, result.exits) }
@@ -119,7 +119,7 @@ pub fn plan(request: Request) -> Plan fails Problem {
 // The cheapest plan with no waivers. Each link ends as soon as it may, since a day's rent is never
 // less than the fee for that day.
 fn unexcused_exits(request: Request) -> List<Exit> {
-  proved require rules.is_well_formed(request)
+  proved require rules.is_consistent(request)
 
   claim if succeeds { is_baseline(request, result) }
   claim if fails problem {
@@ -140,7 +140,7 @@ fn unexcused_exits(request: Request) -> List<Exit> {
 // Has a row for each link, and a column for each order. An order that a link may not take saves 0.
 fn savings_table(request: Request, unexcused: [Exit]) -> List<List<Gain>> {
   require unexcused.size == request.links.size
-  proved require rules.is_well_formed(request)
+  proved require rules.is_consistent(request)
 
   claim is_savings_table(request, unexcused, result)
 
@@ -175,7 +175,7 @@ fn saving(request: Request, link: Link, unexcused: Exit, order: Order) -> Gain {
 
 // Has the columns of each link's own orders.
 fn own_columns_table(request: Request) -> List<Set<Int>> {
-  proved require rules.is_well_formed(request)
+  proved require rules.is_consistent(request)
 
   claim is_own_columns_table(request, result)
 
@@ -193,7 +193,7 @@ fn columns_of_replacements(request: Request, link: Link) -> Set<Int> {
 }
 
 fn paired_exits(request: Request, unexcused: [Exit], pairing: [Int?]) -> List<Exit> {
-  proved require rules.is_well_formed(request)
+  proved require rules.is_consistent(request)
   proved require is_baseline(request, unexcused)
   proved require matching.is_pairing(pairing, request.links.size, request.orders.size)
   proved require every at, link in request.links.entry_list() {

@@ -87,7 +87,7 @@ pub fn Request.from_json(source: [u8]) -> Request fails json.Error { request_jso
 
 // Fails with the first mistake that the types can't rule out.
 pub fn Request.validate(self) fails Problem {
-  claim succeeds == rules.is_sound(self)
+  claim succeeds == rules.passes_validation(self)
   claim if fails problem { rules.has_problem(self, problem) }
 
   validation.validate(self)

@@ -352,10 +352,10 @@ pub spec fn names_look_different(request: Request) -> Bool {
 
 // Every name is listed, every waiver is offered on some day, and every notice and agreement can be
 // kept.
-pub spec fn is_well_formed(request: Request) -> Bool {
+pub spec fn is_consistent(request: Request) -> Bool {
   waivers_are_offered(request)
     and order_carriers_are_listed(request)
-    and agreements_are_sound(request)
+    and agreements_can_be_kept(request)
     and links_are_consistent(request)
 }
 
@@ -365,27 +365,29 @@ pub spec fn order_carriers_are_listed(request: Request) -> Bool {
 
 pub spec fn links_are_consistent(request: Request) -> Bool {
   every _, link in request.links {
-    names_are_listed(request, link) and notice_is_sound(request, link)
+    names_are_listed(request, link) and notice_can_be_kept(request, link)
   }
 }
 
-// Planning only relies on a request being well formed. Twin names would mislead the plan's reader.
-pub spec fn is_sound(request: Request) -> Bool {
-  names_look_different(request) and is_well_formed(request)
+// A request is also refused for twin names, which would mislead the plan's reader. Planning doesn't
+// depend on that, so its helpers only require `is_consistent`. If they required this, their proofs
+// would have to assume that Unicode's normalization returns.
+pub spec fn passes_validation(request: Request) -> Bool {
+  names_look_different(request) and is_consistent(request)
 }
 
 pub spec fn names_are_listed(request: Request, link: Link) -> Bool {
   request.carriers.has(link.carrier) and every name in link.replaced_by { request.orders.has(name) }
 }
 
-pub spec fn notice_is_sound(request: Request, link: Link) -> Bool {
+pub spec fn notice_can_be_kept(request: Request, link: Link) -> Bool {
   notice = link.notice else return true
   epoch_day(notice.given_on) <= epoch_day(request.today)
     and is_safe_end(request, link, epoch_day(notice.last_day))
 }
 
 // Each agreed order suits its link, and is agreed for that link alone.
-pub spec fn agreements_are_sound(request: Request) -> Bool {
+pub spec fn agreements_can_be_kept(request: Request) -> Bool {
   every name, link in request.links {
     if link.agreed_waiver is some(agreed) {
       can_be_agreed(request, link, agreed) and every other_name, other in request.links {

@@ -9,7 +9,7 @@ import ./waiver_day
 
 // Fails with the first mistake. Users see which that is, so keep the checks in this order.
 pub fn validate(request: Request) fails Problem {
-  claim succeeds == rules.is_sound(request)
+  claim succeeds == rules.passes_validation(request)
   claim if fails problem { rules.has_problem(request, problem) }
 
   // Twins come first, since one may be the cause of another mistake.
@@ -100,7 +100,7 @@ fn check_references(request: Request, name: Text, link: Link) fails Problem {
 fn check_notice(request: Request, name: Text, link: Link) fails Problem {
   proved require request.links.get(name) == link, rules.names_are_listed(request, link)
 
-  claim succeeds == rules.notice_is_sound(request, link)
+  claim succeeds == rules.notice_can_be_kept(request, link)
   claim if fails problem { rules.has_problem(request, problem) }
 
   notice = link.notice else return
@@ -132,7 +132,7 @@ fn waiver_day_for_refusal(request: Request, name: Text, link: Link, earliest: Da
 }
 
 fn check_agreed_waivers(request: Request) fails Problem {
-  claim succeeds == rules.agreements_are_sound(request)
+  claim succeeds == rules.agreements_can_be_kept(request)
   claim if fails problem { rules.has_problem(request, problem) }
 
   var holders = Map<Text, Text>()

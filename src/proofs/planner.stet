@@ -16,7 +16,7 @@ proof fn chosen_plan_is_best(
   paired: [Exit],
   chosen: [Exit],
 ) {
-  require rules.agreements_are_sound(request), is_baseline(request, unexcused)
+  require rules.agreements_can_be_kept(request), is_baseline(request, unexcused)
   require is_savings_table(request, unexcused, savings), is_own_columns_table(request, own_columns)
   require is_best_pairing(savings, own_columns, request.orders.size, pairing)
   require is_valid_plan(request, paired), has_pairing(request, paired, pairing)
@@ -251,7 +251,7 @@ proof fn amounts_add_up(request: Request, all: [Exit]) {
 }
 
 proof fn valid_plan_keeps_the_record(request: Request, all: [Exit]) {
-  require rules.agreements_are_sound(request), rules.retires_every_link(request, all)
+  require rules.agreements_can_be_kept(request), rules.retires_every_link(request, all)
 
   claim rules.keeps_what_is_recorded(request, all)
   claim rules.gives_full_notice(request, all)

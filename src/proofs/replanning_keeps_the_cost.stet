@@ -56,9 +56,9 @@ pub proof fn record_is_accepted(request: Request, first: Plan, later: Request) {
   require planner.plan(request) returns chosen and identical(chosen, first)
   require follows(request, first.exits, later)
 
-  claim rules.is_sound(later)
+  claim rules.passes_validation(later)
 
-  record_is_sound(request, first.exits, later)
+  record_is_consistent(request, first.exits, later)
 }
 
 pub proof fn cost_falls_by_the_rent_paid(
@@ -146,12 +146,12 @@ proof fn later_order_was_open(
   claim rules.may_take(request, link_at(request, at), name)
 }
 
-proof fn record_is_sound(request: Request, followed: [Exit], later: Request) {
-  require rules.is_well_formed(request),
+proof fn record_is_consistent(request: Request, followed: [Exit], later: Request) {
+  require rules.is_consistent(request),
     is_valid_plan(request, followed),
     follows(request, followed, later)
 
-  claim rules.is_well_formed(later)
+  claim rules.is_consistent(later)
 }
 
 proof fn plan_stays_open(request: Request, followed: [Exit], later: Request) {

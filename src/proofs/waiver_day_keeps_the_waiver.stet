@@ -38,9 +38,9 @@ spec fn is_better_off(before: Exit, after: Exit) -> Bool {
 
 // A later last day is never a mistake in the request.
 pub proof fn later_day_is_accepted(request: Request, at: Int, last_day: Date, moved: Request) {
-  require rules.is_sound(request), puts_back(request, at, last_day, moved)
+  require rules.passes_validation(request), puts_back(request, at, last_day, moved)
 
-  claim rules.is_sound(moved)
+  claim rules.passes_validation(moved)
 }
 
 pub proof fn move_is_worth_it(
@@ -114,7 +114,9 @@ spec fn uses_agreed_waiver(request: Request, link: Link, exit: Exit) -> Bool {
 
 // No other link can take an agreed order, so the cheapest plan uses it wherever it saves anything.
 proof fn agreed_waiver_is_used(request: Request, chosen: [Exit], at: Int) {
-  require rules.agreements_are_sound(request), is_valid_plan(request, chosen), 0 <= at < chosen.size
+  require rules.agreements_can_be_kept(request),
+    is_valid_plan(request, chosen),
+    0 <= at < chosen.size
   require every other: [Exit] {
     if is_valid_plan(request, other) { total_cents(chosen) <= total_cents(other) }
   }
