@@ -5,6 +5,8 @@ import ./samples { example, route_json }
 
 const example_report: Str = embed "../examples/backbone.txt"
 const example_plan: Str = embed "../examples/backbone.plan.json"
+const readme: Str = embed "../README.md"
+const readme_example: Str = embed "../examples/two_links.json"
 
 pub fn with_tool(scene: fn()) {
   scenarios.run(main, autostart: false, files: [("backbone.json", example)], scene)
@@ -18,6 +20,14 @@ test "the example's plan is printed as a report, from a file or standard input" 
   with_tool(() => {
     expect run_command("backbone.json") == CommandResult { stdout: example_report }
     expect run_command("", input: example) == CommandResult { stdout: example_report }
+  })
+}
+
+test "the request in README.md gets the report that's shown there" with scenarios {
+  with_tool(() => {
+    printed = run_command("", input: readme_example)
+    expect printed.exit_code == 0 and readme.contains("```json\n{readme_example}```")
+    expect readme.contains("```text\n{printed.stdout}```")
   })
 }
 
