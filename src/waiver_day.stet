@@ -36,16 +36,9 @@ pub fn add_to(request: Request, edit chosen: List<Exit>) {
   claim differ_only_in_waiver_days(chosen, old chosen)
   claim rules.gives_waiver_days(request, chosen)
 
-  spec start = chosen
-  links = request.links.entry_list()
-  for at, link in links {
-    invariant differ_only_in_waiver_days(chosen, start)
-    invariant every done in 0..at {
-      rules.gives_waiver_day(request, links[done].value, chosen[done])
-    }
-
-    chosen[at].waiver_needs_last_day =
-      of_link(request, link.value, chosen[at].last_day.day_number())
+  for at, link in request.links.entry_list() {
+    edit exit = chosen[at]
+    exit.waiver_needs_last_day = of_link(request, link.value, exit.last_day.day_number())
   }
 }
 
