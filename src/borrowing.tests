@@ -1,8 +1,8 @@
 // Which of several equally cheap plans is chosen. Each request is tried in every order of listing.
 import ./billing { Money, MonthlyCharge }
-import ./plan { Exit, Plan }
+import ./plan { Plan }
 import ./planner
-import ./request { Carrier, Link, Order, Request, Waiver }
+import ./request { Link, Order }
 import ./samples { april_order, date, excusing_orders, order_live_on, route, route_request }
 
 fn link_costing(monthly_charge: MonthlyCharge, take replaced_by: List<Text>) -> Link {

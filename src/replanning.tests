@@ -1,9 +1,9 @@
 // Planning again, with a request that records what's already done.
-import ./plan { Exit, Plan }
-import ./request { Carrier, Link, Notice, Order, Request, Waiver }
+import ./plan { Exit }
+import ./request { Link, Order }
 import ./samples {
-  agreed, april_order, date, full_waiver, order_live_on, outcome_of, report_row, route, route_plan,
-  route_request, small_order, under_notice, with_notice,
+  agreed, april_order, date, order_live_on, route, route_plan, small_order, under_notice,
+  with_notice,
 }
 
 test "a spent order excuses nothing, but still counts for overlap and double-running" {

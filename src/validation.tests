@@ -2,8 +2,8 @@ import random
 import ./planner
 import ./request { Carrier, Order }
 import ./samples {
-  agreed, april_order, date, order_live_on, route_plan, under_notice, with_notice, example_with,
-  full_waiver, outcome_of, route, route_request,
+  agreed, april_order, date, example_with, full_waiver, order_live_on, outcome_of, route,
+  route_plan, route_request, under_notice, with_notice,
 }
 
 test "every name has to be listed" {

@@ -1,7 +1,7 @@
 // Carriers that take notice only from Monday to Friday.
 import ./plan { Exit, Plan }
 import ./planner
-import ./request { Carrier, Link, Notice, Order, Request, Waiver }
+import ./request { Link, Order, Request, Waiver }
 import ./samples {
   april_order, date, full_waiver, order_live_on, report_row, route, route_request, small_order,
   with_notice,
