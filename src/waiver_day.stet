@@ -36,9 +36,9 @@ pub fn add_to(request: Request, edit chosen: List<Exit>) {
   claim differ_only_in_waiver_days(chosen, old chosen)
   claim rules.gives_waiver_days(request, chosen)
 
-  for at, link in request.links.entry_list() {
-    edit exit = chosen[at]
-    exit.waiver_needs_last_day = of_link(request, link.value, exit.last_day.day_number())
+  for at, edit exit in chosen {
+    link = request.links.value_at(at)
+    exit.waiver_needs_last_day = of_link(request, link, exit.last_day.day_number())
   }
 }
 
